@@ -1,0 +1,19 @@
+# Notes
+
+## Open questions
+- **Does any error count as a warning about a wrong record?** We say no: the reader has to warn about
+  that record, or about all of them. A reader that returns garbage and then reports a torn tail has
+  still given its caller garbage to trust. This is the stricter reading of the spec.
+- **Which records are "extra"?** We say those whose own bytes weren't in the damaged range. The
+  spec's inputs don't say where each record lies, so a caller may add that. If they don't, every
+  record harmed after the first counts as extra.
+- **Are repeated and reordered records wrong data?** We say yes, since replaying a log entry twice or
+  out of turn does harm. Where order doesn't matter, the caller sorts the records on both sides.
+
+## Rules that must always hold
+1. A changed or invented record that comes back without a warning is always called silent corruption.
+2. In each trial, every original record is counted once: as intact, altered or lost.
+3. Damage that leaves the bytes unchanged is never counted as a trial.
+4. A range that no trial tested stays marked untested.
+5. The map and the worst losses never make a format look safer than one of its trials showed.
+6. A reader that returns only true records, in order, is never accused of corruption.
