@@ -1,0 +1,89 @@
+// The ways in which bytes can be damaged.
+
+import ./span { Span }
+
+pub table Kind | label: Str {
+  flip_bit     | "flip a bit"
+  zero_block   | "zero a block"
+  repeat_block | "repeat a block"
+  swap_blocks  | "swap blocks"
+  cut_tail     | "cut the tail"
+}
+
+// Bit 0 is a byte's least significant.
+pub type Bit = Int where 0 <= it <= 7
+
+// One act of damage.
+// - `repeat_block` inserts a second copy of the block after the first.
+// - `swap_blocks` exchanges a block with the `next_size` bytes that follow it.
+// - `cut_tail` removes the byte at `offset` and all that follow it.
+pub type Damage =
+  | flip_bit(offset: Size, bit: Bit)
+  | zero_block(Span)
+  | repeat_block(Span)
+  | swap_blocks(first: Span, next_size: Size)
+  | cut_tail(offset: Size)
+
+pub Damage is Shown {
+  fn text(self) -> Text {
+    match self {
+      :flip_bit(offset, bit) => "flip bit {bit} of byte {offset}"
+      :zero_block(block) => "zero {block}"
+      :repeat_block(block) => "repeat {block}"
+      :swap_blocks(first, next_size) => "swap {first} with {first.end}..{first.end + next_size}"
+      :cut_tail(offset) => "cut at {offset}"
+    }
+  }
+}
+
+pub fn Damage.kind(self) -> Kind {
+  match self {
+    :flip_bit(_, _) => :flip_bit
+    :zero_block(_) => :zero_block
+    :repeat_block(_) => :repeat_block
+    :swap_blocks(_, _) => :swap_blocks
+    :cut_tail(_) => :cut_tail
+  }
+}
+
+// The bytes that this damage tests, which is where a map shows its outcome. For a cut, that's just
+// the first byte removed, or else an early cut would hide the outcomes of all the later ones.
+pub fn Damage.site(self) -> Span {
+  match self {
+    :flip_bit(offset, _) | :cut_tail(offset) => Span { start: offset, end: offset + 1 }
+    :zero_block(block) | :repeat_block(block) => block
+    :swap_blocks(first, next_size) => Span { start: first.start, end: first.end + next_size }
+  }
+}
+
+// Whether any byte of `span` is among those that this damage overwrites, repeats, swaps or removes.
+pub fn Damage.hits(self, span: Span) -> Bool {
+  if self is :cut_tail(offset) { return max(offset, span.start) < span.end }
+  @site().overlaps(span)
+}
+
+// Returns a damaged copy of `bytes`.
+pub fn Damage.apply(self, bytes: [u8]) -> List<u8> {
+  require @site().end <= bytes.size
+
+  match self {
+    :flip_bit(offset, bit) => {
+      var damaged = copy bytes
+      damaged[offset] ^= u8(1) << bit
+      damaged
+    }
+    :zero_block(block) => spliced(bytes, block, List.filled(block.size(), u8(0)))
+    :repeat_block(block) => bytes[..block.end] + bytes[block.start..]
+    :swap_blocks(first, _) => {
+      both = @site()
+      spliced(bytes, both, bytes[first.end..both.end] + bytes[first.start..first.end])
+    }
+    :cut_tail(offset) => copy bytes[..offset]
+  }
+}
+
+fn spliced(bytes: [u8], span: Span, replacement: [u8]) -> List<u8> {
+  require span.end <= bytes.size
+
+  bytes[..span.start] + replacement + bytes[span.end..]
+}

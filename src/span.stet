@@ -1,0 +1,13 @@
+// A range of bytes, from `start` up to but not including `end`.
+pub data Span { start: Size, end: Size } where start <= end
+
+pub Span is Shown {
+  fn text(self) -> Text { "{@start}..{@end}" }
+}
+
+pub fn Span.size(self) -> Size { @end - @start }
+
+pub fn Span.has(self, offset: Int) -> Bool { @start <= offset < @end }
+
+// Whether some byte is in both.
+pub fn Span.overlaps(self, other: Span) -> Bool { max(@start, other.start) < min(@end, other.end) }
