@@ -4,10 +4,14 @@
 pub module
 
 import ./src/damage
+import ./src/plan
 import ./src/span
+
+pub type Positive = plan.Positive
 
 pub type Bit = damage.Bit
 
 pub type Span = span.Span
 pub type Kind = damage.Kind
 pub type Damage = damage.Damage
+pub type Plan = plan.Plan
