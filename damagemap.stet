@@ -3,6 +3,7 @@
 
 pub module
 
+import ./src/alignment
 import ./src/damage
 import ./src/plan
 import ./src/span
@@ -15,3 +16,6 @@ pub type Span = span.Span
 pub type Kind = damage.Kind
 pub type Damage = damage.Damage
 pub type Plan = plan.Plan
+pub type Alignment = alignment.Alignment
+pub type Fate = alignment.Fate
+pub type Counts = alignment.Counts

@@ -1,0 +1,86 @@
+// Each letter is a record. Shows each original as intact (=), altered (~) or lost (-).
+fn fates(originals: Str, returned: Str) -> Text {
+  var marks = ""
+  for fate in align(originals.bytes, returned.bytes).fates {
+    marks.add(match fate {
+      :intact(_) => "="
+      :altered(_) => "~"
+      :lost => "-"
+    })
+  }
+
+  marks
+}
+
+expect fates("", "") == ""
+expect fates("abc", "") == "---"
+expect fates("abcd", "acd") == "=-=="
+expect fates("abcd", "aXcd") == "=~=="
+expect fates("abcde", "aXe") == "=~--="
+expect fates("abcde", "bcXe") == "-==~="
+expect fates("abc", "aac") == "=~="
+expect fates("102", "000") == "~=~"
+expect fates("abc", "bcX") == "-=="
+
+test "second copies and new records are invented" {
+  expect align("ab".bytes, "abbX".bytes)
+    == Alignment { fates: [:intact(0), :intact(1)], invented: [2, 3], moved: [] }
+  expect align("".bytes, "X".bytes).invented == [0]
+}
+
+test "a record that's out of order is intact and moved" {
+  expect align("abcd".bytes, "bcaX".bytes) == Alignment {
+    fates: [:intact(2), :intact(0), :intact(1), :altered(3)],
+    invented: [],
+    moved: [2],
+  }
+}
+
+test "a large, scattered loss among look-alikes is only a loss" {
+  originals = List.filled_by(6000, index => index * index / 7 % 3)
+  returned = List.filled_by(3000, index => originals[index * 2])
+  expect align(originals, returned).counts()
+    == Counts { intact: 3000, altered: 0, lost: 3000, invented: 0, moved: 0 }
+}
+
+// With so few values, equal records are common.
+type Record = u8 where it <= 3
+
+test "every record on either side is accounted for once" (
+  originals: List<Record>,
+  returned: List<Record>,
+) {
+  alignment = align(originals, returned)
+  expect alignment.fates.size == originals.size
+
+  var accounted = copy alignment.invented, in_place = List<Size>()
+  for at, fate in alignment.fates {
+    match fate {
+      :intact(index) => {
+        expect returned[index] == originals[at]
+        accounted.push(index)
+        if not alignment.moved.has(index) { in_place.push(index) }
+      }
+      :altered(index) => {
+        expect returned[index] != originals[at]
+        accounted.push(index)
+      }
+      :lost => {}
+    }
+  }
+
+  expect accounted.size == returned.size
+    and every index in 0..returned.size { accounted.has(index) }
+  expect in_place.is_sorted()
+}
+
+test "as many records are intact as came back unchanged" (
+  originals: List<Record>,
+  returned: List<Record>,
+) {
+  unchanged = Set.of(originals).keys().sum(value => {
+    min(originals.count(record => record == value), returned.count(record => record == value))
+  })
+
+  expect align(originals, returned).counts().intact == unchanged
+}
