@@ -5,7 +5,9 @@ pub module
 
 import ./src/alignment
 import ./src/damage
+import ./src/outcome
 import ./src/plan
+import ./src/reading
 import ./src/span
 
 pub type Positive = plan.Positive
@@ -19,3 +21,5 @@ pub type Plan = plan.Plan
 pub type Alignment = alignment.Alignment
 pub type Fate = alignment.Fate
 pub type Counts = alignment.Counts
+pub type Reading<R: Owned> = reading.Reading<R>
+pub type Outcome = outcome.Outcome
