@@ -8,6 +8,7 @@ import ./src/damage
 import ./src/outcome
 import ./src/plan
 import ./src/reading
+import ./src/sample
 import ./src/span
 
 pub type Positive = plan.Positive
@@ -23,3 +24,4 @@ pub type Fate = alignment.Fate
 pub type Counts = alignment.Counts
 pub type Reading<R: Owned> = reading.Reading<R>
 pub type Outcome = outcome.Outcome
+pub type Sample<R: Owned> = sample.Sample<R>

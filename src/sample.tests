@@ -1,0 +1,28 @@
+import ./alignment { align }
+
+// Each letter is a record, stored in one byte.
+fn extra_loss(originals: Str, damage: Damage, returned: Str, has_spans: Bool = true) -> Size {
+  var sample = Sample<u8> { encoding: originals.bytes, records: originals.bytes }
+  if has_spans {
+    sample.spans = List.filled_by(originals.size, at => Span { start: at, end: at + 1 })
+  }
+
+  count_extra_loss(sample, damage, align(sample.records, returned.bytes).fates)
+}
+
+expect extra_loss("abcd", :flip_bit(1, 0), "acd") == 0
+expect extra_loss("abcd", :flip_bit(1, 0), "a") == 2
+expect extra_loss("abcd", :flip_bit(1, 0), "abXd") == 1
+expect extra_loss("abcd", :cut_tail(1), "a") == 0
+expect extra_loss("abcd", :cut_tail(3), "") == 3
+
+test "losing the one of several equal records that was hit is no extra loss" {
+  damage = Damage.flip_bit(each(0..3), 0)
+  expect extra_loss("aaa", damage, "aa") == 0
+  expect extra_loss("aaa", damage, "a") == 1
+}
+
+test "without spans, every record after the first is extra" {
+  expect extra_loss("abcd", :flip_bit(1, 0), each("abcd", "acd"), has_spans: false) == 0
+  expect extra_loss("abcd", :cut_tail(1), "a", has_spans: false) == 2
+}
