@@ -3,25 +3,109 @@
 
 pub module
 
+import tasks { Limits }
 import ./src/alignment
-import ./src/damage
+import ./src/damage as damages
 import ./src/outcome
-import ./src/plan
-import ./src/reading
-import ./src/sample
-import ./src/span
+import ./src/plan as plans
+import ./src/problem
+import ./src/reading as readings
+import ./src/sample as samples
+import ./src/span as byte_spans
+import ./src/trial as trials { judge, judge_crash }
 
-pub type Positive = plan.Positive
+// What a caller supplies.
+pub type Sample<R: Owned> = samples.Sample<R>
+pub type Reading<R: Owned> = readings.Reading<R>
+pub type Span = byte_spans.Span
+pub type Plan = plans.Plan
+pub type Positive = plans.Positive
+pub type Damage = damages.Damage
+pub type Kind = damages.Kind
+pub type Bit = damages.Bit
 
-pub type Bit = damage.Bit
-
-pub type Span = span.Span
-pub type Kind = damage.Kind
-pub type Damage = damage.Damage
-pub type Plan = plan.Plan
+// What it gets back.
+pub type Trial = trials.Trial
+pub type Examination<R: Owned> = trials.Examination<R>
+pub type Outcome = outcome.Outcome
+pub type Counts = alignment.Counts
 pub type Alignment = alignment.Alignment
 pub type Fate = alignment.Fate
-pub type Counts = alignment.Counts
-pub type Reading<R: Owned> = reading.Reading<R>
-pub type Outcome = outcome.Outcome
-pub type Sample<R: Owned> = sample.Sample<R>
+pub type Problem = problem.Problem
+
+// Tries one act of damage, and returns what the reader said and what became of each record. Returns
+// none if the damage leaves the bytes unchanged.
+pub fn examine<R: Key + Copy + Owned, E: Copy>(
+  sample: Sample<R>,
+  reader: concurrent fn([u8]) -> Reading<R> fails E,
+  damage: Damage,
+  limits: Limits = Limits {},
+) -> Examination<R>? fails E | Problem uses tasks {
+  check_inside(damage.site(), sample.encoding)
+  check_sample(sample, reader, limits)
+  run_trial(sample, reader, damage, limits)
+}
+
+fn run_trial<R: Key + Copy + Owned, E: Copy>(
+  sample: Sample<R>,
+  reader: concurrent fn([u8]) -> Reading<R> fails E,
+  damage: Damage,
+  limits: Limits,
+) -> Examination<R>? fails E | Problem {
+  damaged = damage.apply(sample.encoding)
+  if damaged == sample.encoding { return none }
+
+  match take call_reader(reader, damaged, limits) {
+    :returned(reading) => judge(sample, damage, reading)
+    :crashed(reason) => judge_crash(sample, damage, reason)
+  }
+}
+
+// If the reader and the records disagreed to begin with, every trial would blame that on its
+// damage.
+fn check_sample<R: Key + Copy + Owned, E: Copy>(
+  sample: Sample<R>,
+  reader: concurrent fn([u8]) -> Reading<R> fails E,
+  limits: Limits,
+) fails E | Problem {
+  records = sample.records
+  if sample.spans is some(spans) {
+    if spans.size != records.size { fail Problem.wrong_span_count(spans.size, records.size) }
+    for span in spans { check_inside(span, sample.encoding) }
+  }
+
+  reading = match take call_reader(reader, sample.encoding, limits) {
+    :returned(reading) => reading
+    :crashed(reason) => fail Problem.valid_encoding_refused(reason)
+  }
+
+  if reading.errors.first() is some(error) { fail Problem.valid_encoding_refused(error) }
+  for index in 0..max(records.size, reading.records.size) {
+    if records.get(index) != reading.records.get(index) {
+      fail Problem.valid_encoding_misread(index)
+    }
+  }
+}
+
+fn check_inside(span: Span, encoding: [u8]) fails Problem {
+  if span.end > encoding.size { fail :outside_encoding(span, encoding.size) }
+}
+
+type Call<R: Owned> = returned(Reading<R>) | crashed(reason: Text)
+
+fn call_reader<R: Copy + Owned, E: Copy>(
+  reader: concurrent fn([u8]) -> Reading<R> fails E,
+  bytes: [u8],
+  limits: Limits,
+) -> Call<R> fails E | Problem {
+  reading = tasks.isolated(limits: limits, () => reader(bytes)) catch tasks.StopReport(report) {
+    match report.reason {
+      :panic | :memory | :cpu => return :crashed("{report}")
+      :canceled | :shutdown => fail Problem.interrupted
+    }
+  }
+
+  // A canceled reader's waits are cut short, so what it returned says nothing about the damage.
+  if tasks.is_canceled() { fail Problem.interrupted }
+  :returned(reading)
+}

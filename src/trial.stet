@@ -1,0 +1,36 @@
+// Judges what a reader returned after one act of damage.
+
+import ./alignment { Alignment, Counts, align }
+import ./damage { Damage }
+import ./outcome { Outcome, classify }
+import ./reading { Reading }
+import ./sample { Sample, count_extra_loss }
+
+// `extra_loss` counts the altered and lost records that the damage didn't hit.
+pub data Trial { damage: Damage, outcome: Outcome, counts: Counts, extra_loss: Size }
+
+// A trial with its evidence, which is too large for a map to keep.
+pub data Examination<R: Owned> { trial: Trial, reading: Reading<R>, alignment: Alignment }
+
+pub fn judge<R: Key + Copy + Owned>(
+  sample: Sample<R>,
+  damage: Damage,
+  take reading: Reading<R>,
+) -> Examination<R> {
+  alignment = align(sample.records, reading.records)
+  extra_loss = count_extra_loss(sample, damage, alignment.fates)
+  outcome = classify(sample.records, reading, extra_loss)
+  trial = Trial { damage, outcome, counts: alignment.counts(), extra_loss }
+  Examination { trial, reading, alignment }
+}
+
+// A reader that crashed returned nothing, so all of the records are lost.
+pub fn judge_crash<R: Key + Copy + Owned>(
+  sample: Sample<R>,
+  damage: Damage,
+  reason: Str,
+) -> Examination<R> {
+  var examination = judge(sample, damage, Reading<R>.refused(reason))
+  examination.trial.outcome = :crashed
+  examination
+}

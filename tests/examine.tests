@@ -1,0 +1,93 @@
+import damagemap { Counts, Damage, Problem, Reading, Sample, Span, Trial, examine }
+import sim
+import tasks { Limits }
+import ./formats { checked, raw, read_raw, read_skipping, read_until_error }
+
+test "an examination shows what the reader said, and what became of each record" {
+  damage = Damage.flip_bit(2, 0)
+  found = examine(checked("abc"), read_until_error, damage) else panic("the bytes changed")
+  expect found.reading.records == ['a'] and found.reading.errors == ["bad record"]
+  expect found.alignment.fates == [:intact(0), :lost, :lost]
+
+  counts = Counts { intact: 1, altered: 0, lost: 2, invented: 0, moved: 0 }
+  expect found.trial == Trial { damage, outcome: :extra_loss, counts, extra_loss: 1 }
+}
+
+test "damage that changes nothing is no trial" {
+  block = Span { start: 0, end: 2 }
+  expect examine(raw("\0\0a"), read_raw, :zero_block(block)) is none
+  expect examine(raw("abab"), read_raw, :swap_blocks(block, 2)) is none
+  expect examine(raw("aaa"), read_raw, :swap_blocks(block, 1)) is none
+}
+
+test "a reader that panics has crashed, and lost everything" {
+  sim.allow_panics(1)
+  found =
+    examine(raw("ab"), bytes => read_raw(bytes[..2]), :cut_tail(1)) else panic("the bytes changed")
+  expect found.trial.outcome == :crashed and found.trial.counts.lost == 2
+}
+
+test "a reader that goes over its memory limit has crashed" {
+  sim.allow_panics(1)
+  found = examine(
+    raw("\0"),
+    bytes => { Reading.of(List.filled(1 + (Int(bytes[0]) << 20), u8(0))) },
+    :flip_bit(0, 7),
+    Limits { memory: 1 << 20 },
+  )
+
+  expect found?.trial.outcome == :crashed
+}
+
+data DiskFull {}
+
+test "a reader's own failure is passed on, and isn't taken for noticing the damage" {
+  expect examine(raw("ab"), bytes => {
+    if bytes.size < 2 { fail DiskFull {} }
+    read_raw(bytes)
+  }, :cut_tail(1)) fails DiskFull {}
+}
+
+test "the undamaged encoding has to give exactly the records" {
+  (records, index) = each(("a", 1), ("aX", 1), ("abc", 2), ("ba", 0))
+  sample = Sample { ..raw("ab"), records: records.bytes }
+  expect examine(sample, read_raw, :cut_tail(0)) fails Problem.valid_encoding_misread(index)
+}
+
+test "the undamaged encoding has to be read with no error or crash" {
+  expect examine(raw("ab"), read_skipping, :cut_tail(0)) fails Problem.valid_encoding_refused(
+    "bad record"
+  )
+
+  sim.allow_panics(1)
+  expect examine(
+    raw("a"),
+    bytes => read_raw(bytes[..2]),
+    :cut_tail(0),
+  ) fails Problem.valid_encoding_refused("the work panicked")
+}
+
+test "spans and damage have to fit the sample" {
+  too_few = Sample { ..raw("ab"), spans: [Span { start: 0, end: 2 }] }
+  expect examine(too_few, read_raw, :cut_tail(0)) fails Problem.wrong_span_count(1, 2)
+
+  too_long = Sample { ..raw("a"), spans: [Span { start: 0, end: 2 }] }
+  expect examine(too_long, read_raw, :cut_tail(0)) fails Problem.outside_encoding(
+    Span { start: 0, end: 2 },
+    1,
+  )
+  expect examine(raw("a"), read_raw, :cut_tail(1)) fails Problem.outside_encoding(
+    Span { start: 1, end: 2 },
+    1,
+  )
+}
+
+test "a reader that's canceled isn't judged" {
+  expect tasks.within(
+    1s,
+    () => examine(raw("ab"), bytes => {
+      if bytes.size < 2 { _ = tasks.sleep(1h) }
+      read_raw(bytes)
+    }, :cut_tail(1)),
+  ) fails Problem.interrupted
+}

@@ -1,0 +1,35 @@
+// Tiny formats whose records are bytes, and whose maps can be worked out by hand.
+
+import damagemap { Reading, Sample, Span }
+
+// Each record is stored as it is.
+pub fn raw(records: [u8]) -> Sample<u8> { Sample { encoding: records, records } }
+
+pub fn read_raw(bytes: [u8]) -> Reading<u8> { Reading.of(copy bytes) }
+
+// Each record is followed by its complement.
+pub fn checked(records: [u8]) -> Sample<u8> {
+  Sample {
+    encoding: records.flat_map(record => [record, ~record]),
+    records,
+    spans: List.filled_by(records.size, index => Span { start: 2 * index, end: 2 * index + 2 }),
+  }
+}
+
+pub fn read_skipping(bytes: [u8]) -> Reading<u8> { read_checked(bytes, false) }
+
+pub fn read_until_error(bytes: [u8]) -> Reading<u8> { read_checked(bytes, true) }
+
+fn read_checked(bytes: [u8], stops_at_error: Bool) -> Reading<u8> {
+  var reading = Reading<u8>()
+  for pair in bytes.chunks(2) {
+    if pair is [record, complement] and complement == ~record {
+      reading.add(record)
+    } else {
+      reading.add_error("bad record")
+      if stops_at_error { break }
+    }
+  }
+
+  reading
+}
