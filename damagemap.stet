@@ -6,8 +6,9 @@ pub module
 import tasks { Limits }
 import ./src/alignment
 import ./src/damage as damages
+import ./src/map as maps
 import ./src/outcome
-import ./src/plan as plans
+import ./src/plan as plans { planned_damage }
 import ./src/problem
 import ./src/reading as readings
 import ./src/sample as samples
@@ -25,6 +26,7 @@ pub type Kind = damages.Kind
 pub type Bit = damages.Bit
 
 // What it gets back.
+pub type DamageMap = maps.DamageMap
 pub type Trial = trials.Trial
 pub type Examination<R: Owned> = trials.Examination<R>
 pub type Outcome = outcome.Outcome
@@ -32,6 +34,53 @@ pub type Counts = alignment.Counts
 pub type Alignment = alignment.Alignment
 pub type Fate = alignment.Fate
 pub type Problem = problem.Problem
+
+// Tries each act of damage in the plan on a fresh copy of the encoding, and records the outcomes.
+//
+// The reader reports damage in its Reading. If it fails instead, that's taken for trouble of its
+// own, such as a full disk, and ends the survey. If it panics or goes over `limits`, that trial is
+// a crash.
+pub fn survey<R: Key + Copy + Owned, E: Copy>(
+  sample: Sample<R>,
+  reader: concurrent fn([u8]) -> Reading<R> fails E,
+  plan: Plan = Plan {},
+  limits: Limits = Limits {},
+) -> DamageMap fails E | Problem uses tasks {
+  claim if succeeds {
+    every trial in result.trials { trial.counts.originals() == sample.records.size }
+  }
+
+  claim if succeeds {
+    every trial in result.trials { trial.damage.changes(sample.encoding) }
+  }
+
+  claim if succeeds {
+    every damage in result.excluded { not damage.changes(sample.encoding) }
+  }
+
+  if plan.span is some(span) { check_inside(span, sample.encoding) }
+  check_sample(sample, reader, limits)
+
+  var made = List<Trial>(), excluded = List<Damage>()
+  for damage in planned_damage(plan, sample.encoding.size) {
+    invariant every trial in made { trial.counts.originals() == sample.records.size }
+    invariant every trial in made { trial.damage.changes(sample.encoding) }
+    invariant every skipped in excluded { not skipped.changes(sample.encoding) }
+
+    match run_trial(sample, reader, damage, limits) {
+      some(examination) => made.push(examination.trial)
+      none => excluded.push(damage)
+    }
+  }
+
+  DamageMap {
+    size: sample.encoding.size,
+    record_count: sample.records.size,
+    has_spans: sample.spans is not none,
+    trials: made,
+    excluded,
+  }
+}
 
 // Tries one act of damage, and returns what the reader said and what became of each record. Returns
 // none if the damage leaves the bytes unchanged.
@@ -52,6 +101,11 @@ fn run_trial<R: Key + Copy + Owned, E: Copy>(
   damage: Damage,
   limits: Limits,
 ) -> Examination<R>? fails E | Problem {
+  claim if succeeds { (result is not none) == damage.changes(sample.encoding) }
+  claim if succeeds and result is some(found) {
+    found.trial.damage == damage and found.trial.counts.originals() == sample.records.size
+  }
+
   damaged = damage.apply(sample.encoding)
   if damaged == sample.encoding { return none }
 

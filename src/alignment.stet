@@ -16,8 +16,10 @@ pub data Counts { intact: Size, altered: Size, lost: Size, invented: Size, moved
 // How many originals didn't come back intact.
 pub fn Counts.loss(self) -> Int { @altered + @lost }
 
+pub spec fn Counts.originals(self) -> Int { @intact + @altered + @lost }
+
 pub fn Alignment.counts(self) -> Counts {
-  claim result.intact + result.altered + result.lost == @fates.size
+  claim result.originals() == @fates.size
 
   Counts {
     intact: @fates.count(fate => fate is :intact(_)),

@@ -65,6 +65,7 @@ pub fn Damage.hits(self, span: Span) -> Bool {
 // Returns a damaged copy of `bytes`.
 pub fn Damage.apply(self, bytes: [u8]) -> List<u8> {
   require @site().end <= bytes.size
+  claim result == @applied_to(bytes)
 
   match self {
     :flip_bit(offset, bit) => {
@@ -86,4 +87,27 @@ fn spliced(bytes: [u8], span: Span, replacement: [u8]) -> List<u8> {
   require span.end <= bytes.size
 
   bytes[..span.start] + replacement + bytes[span.end..]
+}
+
+pub spec fn Damage.changes(self, bytes: [u8]) -> Bool { @applied_to(bytes) != bytes }
+
+// What `apply` returns. Damage that doesn't fit the bytes leaves them alone.
+spec fn Damage.applied_to(self, bytes: [u8]) -> [u8] {
+  match self {
+    :flip_bit(offset, bit) if offset < bytes.size => {
+      bytes[..offset] + [bytes[offset] ^ (u8(1) << bit)] + bytes[offset + 1..]
+    }
+    :zero_block(block) if block.end <= bytes.size => {
+      bytes[..block.start] + bytes[block.start..block.end].map(_ => u8(0)) + bytes[block.end..]
+    }
+    :repeat_block(block) if block.end <= bytes.size => {
+      bytes[..block.end] + bytes[block.start..block.end] + bytes[block.end..]
+    }
+    :swap_blocks(first, next_size) if first.end + next_size <= bytes.size => {
+      end = first.end + next_size
+      bytes[..first.start] + bytes[first.end..end] + bytes[first.start..first.end] + bytes[end..]
+    }
+    :cut_tail(offset) if offset < bytes.size => bytes[..offset]
+    else => bytes
+  }
 }

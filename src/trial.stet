@@ -17,6 +17,8 @@ pub fn judge<R: Key + Copy + Owned>(
   damage: Damage,
   take reading: Reading<R>,
 ) -> Examination<R> {
+  claim result.trial.damage == damage and result.trial.counts.originals() == sample.records.size
+
   alignment = align(sample.records, reading.records)
   extra_loss = count_extra_loss(sample, damage, alignment.fates)
   outcome = classify(sample.records, reading, extra_loss)

@@ -1,0 +1,45 @@
+// The results of a survey.
+
+import ./damage { Damage, Kind }
+import ./outcome { Outcome }
+import ./trial { Trial }
+
+// - `size`: the encoding's size in bytes.
+// - `has_spans`: whether the sample said where its records lie, which decides what a loss of extra
+//   records means.
+// - `excluded`: the planned damage that would have left the bytes unchanged.
+pub data DamageMap {
+  size: Size,
+  record_count: Size,
+  has_spans: Bool,
+  trials: List<Trial>,
+  excluded: List<Damage>,
+}
+
+// How many trials had this outcome.
+pub fn DamageMap.count(self, outcome: Outcome) -> Size {
+  @trials.count(trial => trial.outcome == outcome)
+}
+
+// The trials that tested this byte.
+pub fn DamageMap.trials_at(self, offset: Size) -> List<Trial> {
+  @trials.filter(trial => trial.damage.site().has(offset))
+}
+
+// The first trial of this kind that altered or lost the most records, or none if there was no
+// trial.
+pub fn DamageMap.worst_loss(self, kind: Kind) -> Trial? {
+  claim if result is some(worst) { @trials.has(worst) and worst.damage.kind() == kind }
+  claim every trial in @trials {
+    if trial.damage.kind() == kind {
+      result is some(worst)
+        and worst.counts.altered + worst.counts.lost >= trial.counts.altered + trial.counts.lost
+    }
+  }
+
+  @trials_of(kind).max_by(trial => trial.counts.loss())
+}
+
+pub fn DamageMap.trials_of(self, kind: Kind) -> List<Trial> {
+  @trials.filter(trial => trial.damage.kind() == kind)
+}
