@@ -11,6 +11,7 @@ import ./src/outcome
 import ./src/plan as plans { planned_damage }
 import ./src/problem
 import ./src/reading as readings
+import ./src/regions
 import ./src/sample as samples
 import ./src/span as byte_spans
 import ./src/trial as trials { judge, judge_crash }
@@ -27,6 +28,8 @@ pub type Bit = damages.Bit
 
 // What it gets back.
 pub type DamageMap = maps.DamageMap
+pub type Region = regions.Region
+pub type Worst = regions.Worst
 pub type Trial = trials.Trial
 pub type Examination<R: Owned> = trials.Examination<R>
 pub type Outcome = outcome.Outcome

@@ -49,6 +49,8 @@ pub fn Damage.kind(self) -> Kind {
 // The bytes that this damage tests, which is where a map shows its outcome. For a cut, that's just
 // the first byte removed, or else an early cut would hide the outcomes of all the later ones.
 pub fn Damage.site(self) -> Span {
+  claim every byte: Int { (result.start <= byte < result.end) == @tests(byte) }
+
   match self {
     :flip_bit(offset, _) | :cut_tail(offset) => Span { start: offset, end: offset + 1 }
     :zero_block(block) | :repeat_block(block) => block
@@ -109,5 +111,14 @@ spec fn Damage.applied_to(self, bytes: [u8]) -> [u8] {
     }
     :cut_tail(offset) if offset < bytes.size => bytes[..offset]
     else => bytes
+  }
+}
+
+// Whether the byte is in this damage's `site`.
+pub spec fn Damage.tests(self, byte: Int) -> Bool {
+  match self {
+    :flip_bit(offset, _) | :cut_tail(offset) => byte == offset
+    :zero_block(block) | :repeat_block(block) => block.start <= byte < block.end
+    :swap_blocks(first, next_size) => first.start <= byte < first.end + next_size
   }
 }

@@ -2,6 +2,7 @@
 
 import ./damage { Damage, Kind }
 import ./outcome { Outcome }
+import ./regions { Region, find_regions }
 import ./trial { Trial }
 
 // - `size`: the encoding's size in bytes.
@@ -14,6 +15,14 @@ pub data DamageMap {
   has_spans: Bool,
   trials: List<Trial>,
   excluded: List<Damage>,
+}
+
+// The worst outcome in each range of bytes, from the first byte to the last.
+pub fn DamageMap.regions(self) -> List<Region> { find_regions(@trials, @size) }
+
+// The same, for one kind of damage.
+pub fn DamageMap.regions_of(self, kind: Kind) -> List<Region> {
+  find_regions(@trials_of(kind), @size)
 }
 
 // How many trials had this outcome.
