@@ -3,6 +3,7 @@
 import ./damage { Damage, Kind }
 import ./outcome { Outcome }
 import ./regions { Region, find_regions }
+import ./report
 import ./trial { Trial }
 
 // - `size`: the encoding's size in bytes.
@@ -16,6 +17,13 @@ pub data DamageMap {
   trials: List<Trial>,
   excluded: List<Damage>,
 }
+
+pub DamageMap is Shown {
+  fn text(self) -> Text { report.full_report(self) }
+}
+
+// The first part of the map's text, which has the worst that each kind of damage did.
+pub fn DamageMap.summary(self) -> Text { report.summary(self) }
 
 // The worst outcome in each range of bytes, from the first byte to the last.
 pub fn DamageMap.regions(self) -> List<Region> { find_regions(@trials, @size) }

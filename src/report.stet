@@ -1,0 +1,50 @@
+// Describes a map as plain text.
+
+import unicode { format_table }
+import ./damage { Kind }
+import ./map { DamageMap }
+
+// A table with a row for each kind of damage.
+pub fn summary(map: DamageMap) -> Text {
+  var rows: List<List<Text>> = [
+    ["damage", "trials", "excluded", "worst outcome", "worst loss", "caused by"],
+  ]
+  for kind in Kind.all { rows.push(summary_row(map, kind)) }
+
+  var text =
+    "{map.record_count.with_noun("record", "records")} in {map.size.with_noun("byte", "bytes")}\n"
+  if not map.has_spans {
+    text.add("No spans were given, so any loss of two or more records is extra.\n")
+  }
+
+  "{text}\n{format_table(rows, [:left, :right, :right, :left, :right])}"
+}
+
+fn summary_row(map: DamageMap, kind: Kind) -> List<Text> {
+  trials = map.trials_of(kind)
+  excluded = map.excluded.count(damage => damage.kind() == kind)
+  outcome = trials.max_by(trial => trial.outcome.severity())?.outcome.label else "untested"
+  var row: List<Text> = [kind.label, "{trials.size}", "{excluded}", outcome]
+  if map.worst_loss(kind) is some(worst) {
+    row.push("{worst.counts.loss()}")
+    if worst.counts.loss() > 0 { row.push("{worst.damage}") }
+  }
+
+  row
+}
+
+// The summary, and then the regions for each kind of damage.
+pub fn full_report(map: DamageMap) -> Text {
+  var rows: List<List<Text>> = [["damage", "bytes", "worst outcome", "worst loss"]]
+  for kind in Kind.all {
+    for index, region in map.regions_of(kind) {
+      heading = if index == 0 { kind.label } else { "" }
+      rows.push(match region.worst {
+        some(worst) => [heading, "{region.span}", worst.outcome.label, "{worst.loss}"]
+        none => [heading, "{region.span}", "untested"]
+      })
+    }
+  }
+
+  "{summary(map)}\n{format_table(rows, [:left, :left, :left, :right])}"
+}
