@@ -7,7 +7,7 @@ import ./map { DamageMap }
 // A table with a row for each kind of damage.
 pub fn summary(map: DamageMap) -> Text {
   var rows: List<List<Text>> = [
-    ["damage", "trials", "excluded", "worst outcome", "worst loss", "caused by"],
+    ["damage", "trials", "excluded", "worst loss", "caused by", "worst outcome"],
   ]
   for kind in Kind.all { rows.push(summary_row(map, kind)) }
 
@@ -17,20 +17,20 @@ pub fn summary(map: DamageMap) -> Text {
     text.add("No spans were given, so any loss of two or more records is extra.\n")
   }
 
-  "{text}\n{format_table(rows, [:left, :right, :right, :left, :right])}"
+  "{text}\n{format_table(rows, [:left, :right, :right, :right])}"
 }
 
 fn summary_row(map: DamageMap, kind: Kind) -> List<Text> {
   trials = map.trials_of(kind)
   excluded = map.excluded.count(damage => damage.kind() == kind)
   outcome = trials.max_by(trial => trial.outcome.severity())?.outcome.label else "untested"
-  var row: List<Text> = [kind.label, "{trials.size}", "{excluded}", outcome]
+  var loss = "", cause = ""
   if map.worst_loss(kind) is some(worst) {
-    row.push("{worst.counts.loss()}")
-    if worst.counts.loss() > 0 { row.push("{worst.damage}") }
+    loss = "{worst.counts.loss()}"
+    if worst.counts.loss() > 0 { cause = "{worst.damage}" }
   }
 
-  row
+  [kind.label, "{trials.size}", "{excluded}", loss, cause, outcome]
 }
 
 // The summary, and then the regions for each kind of damage.

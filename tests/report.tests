@@ -7,12 +7,12 @@ test "a report shows the worst losses, the regions and what wasn't tested" {
     3 records in 3 bytes
     No spans were given, so any loss of two or more records is extra.
 
-    damage          trials  excluded  worst outcome      worst loss  caused by
-    flip a bit           0         0  untested
-    zero a block         2         1  silent corruption           1  zero 0..1
-    repeat a block       0         0  untested
-    swap blocks          0         0  untested
-    cut the tail         3         0  silent loss                 3  cut at 0
+    damage          trials  excluded  worst loss  caused by  worst outcome
+    flip a bit           0         0                         untested
+    zero a block         2         1           1  zero 0..1  silent corruption
+    repeat a block       0         0                         untested
+    swap blocks          0         0                         untested
+    cut the tail         3         0           3  cut at 0   silent loss
 
     damage          bytes  worst outcome      worst loss
     flip a bit      0..3   untested
