@@ -7,7 +7,7 @@ pub type Positive = Int where it >= 1
 
 // - `span`: the part of the encoding to test, or none for all of it. Blocks are counted from its
 //   start, and the last may be short.
-// - `stride`: to save time, test only every nth byte, and every nth block.
+// - `stride`: to save time, test only bytes and blocks that start at least this many bytes apart.
 pub data Plan {
   kinds: List<Kind> = copy Kind.all,
   block_size: Positive = 16,
@@ -24,7 +24,7 @@ pub fn planned_damage(plan: Plan, size: Size) -> List<Damage> {
 fn damage_of_kind(plan: Plan, kind: Kind, span: Span) -> List<Damage> {
   width = if kind is :flip_bit | :cut_tail { 1 } else { plan.block_size }
   var planned = List<Damage>()
-  for index in 0..span.size().ceil_div(width) by plan.stride {
+  for index in 0..span.size().ceil_div(width) by plan.stride.ceil_div(width) {
     start = span.start + index * width
     block = Span { start, end: start + min(width, span.end - start) }
     match kind {

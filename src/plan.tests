@@ -20,7 +20,12 @@ test "blocks are counted from the span's start, and the last may be short" {
 
 test "a stride skips bytes and blocks" {
   expect described(Plan { kinds: [:repeat_block, :cut_tail], block_size: 2, stride: 3 }, 8)
-    == "repeat 0..2, repeat 6..8, cut at 0, cut at 3, cut at 6"
+    == "repeat 0..2, repeat 4..6, cut at 0, cut at 3, cut at 6"
+}
+
+test "a stride that's no larger than a block skips no block" {
+  expect described(Plan { kinds: [:zero_block], block_size: 4, stride: each(1..=4) }, 9)
+    == "zero 0..4, zero 4..8, zero 8..9"
 }
 
 test "a block or a stride may be larger than the encoding" {
