@@ -10,7 +10,7 @@ import ./src/map as maps
 import ./src/outcome
 import ./src/plan as plans { planned_damage }
 import ./src/problem
-import ./src/reading as readings
+import ./src/reading as readings { hides_wrong_record }
 import ./src/regions
 import ./src/sample as samples
 import ./src/span as byte_spans
@@ -61,7 +61,7 @@ pub fn survey<R: Key + Copy + Owned, E: Copy>(
     every damage in result.excluded { not damage.changes(sample.encoding) }
   }
 
-  if plan.span is some(span) { check_inside(span, sample.encoding) }
+  if plan.span is some(span) { check_inside(span.end, sample.encoding) }
   check_sample(sample, reader, limits)
 
   var made = List<Trial>(), excluded = List<Damage>()
@@ -93,7 +93,7 @@ pub fn examine<R: Key + Copy + Owned, E: Copy>(
   damage: Damage,
   limits: Limits = Limits {},
 ) -> Examination<R>? fails E | Problem uses tasks {
-  check_inside(damage.site(), sample.encoding)
+  check_inside(damage.size_needed(), sample.encoding)
   check_sample(sample, reader, limits)
   run_trial(sample, reader, damage, limits)
 }
@@ -107,6 +107,12 @@ fn run_trial<R: Key + Copy + Owned, E: Copy>(
   claim if succeeds { (result is not none) == damage.changes(sample.encoding) }
   claim if succeeds and result is some(found) {
     found.trial.damage == damage and found.trial.counts.originals() == sample.records.size
+  }
+
+  claim if succeeds
+      and result is some(found)
+      and hides_wrong_record(found.reading, sample.records) {
+    found.trial.outcome is :silent_corruption
   }
 
   damaged = damage.apply(sample.encoding)
@@ -128,7 +134,7 @@ fn check_sample<R: Key + Copy + Owned, E: Copy>(
   records = sample.records
   if sample.spans is some(spans) {
     if spans.size != records.size { fail Problem.wrong_span_count(spans.size, records.size) }
-    for span in spans { check_inside(span, sample.encoding) }
+    for span in spans { check_inside(span.end, sample.encoding) }
   }
 
   reading = match take call_reader(reader, sample.encoding, limits) {
@@ -144,8 +150,8 @@ fn check_sample<R: Key + Copy + Owned, E: Copy>(
   }
 }
 
-fn check_inside(span: Span, encoding: [u8]) fails Problem {
-  if span.end > encoding.size { fail :outside_encoding(span, encoding.size) }
+fn check_inside(end: Int, encoding: [u8]) fails Problem {
+  if end > encoding.size { fail :outside_encoding(end, encoding.size) }
 }
 
 type Call<R: Owned> = returned(Reading<R>) | crashed(reason: Text)

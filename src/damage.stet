@@ -51,10 +51,20 @@ pub fn Damage.kind(self) -> Kind {
 pub fn Damage.site(self) -> Span {
   claim every byte: Int { (result.start <= byte < result.end) == @tests(byte) }
 
+  start = match self {
+    :flip_bit(offset, _) | :cut_tail(offset) => offset
+    :zero_block(block) | :repeat_block(block) | :swap_blocks(block, _) => block.start
+  }
+
+  Span { start, end: @size_needed() }
+}
+
+// The size of the smallest encoding that this damage fits.
+pub fn Damage.size_needed(self) -> Int {
   match self {
-    :flip_bit(offset, _) | :cut_tail(offset) => Span { start: offset, end: offset + 1 }
-    :zero_block(block) | :repeat_block(block) => block
-    :swap_blocks(first, next_size) => Span { start: first.start, end: first.end + next_size }
+    :flip_bit(offset, _) | :cut_tail(offset) => offset + 1
+    :zero_block(block) | :repeat_block(block) => block.end
+    :swap_blocks(first, next_size) => first.end + next_size
   }
 }
 
@@ -66,7 +76,7 @@ pub fn Damage.hits(self, span: Span) -> Bool {
 
 // Returns a damaged copy of `bytes`.
 pub fn Damage.apply(self, bytes: [u8]) -> List<u8> {
-  require @site().end <= bytes.size
+  require @size_needed() <= bytes.size
   claim result == @applied_to(bytes)
 
   match self {

@@ -1,6 +1,6 @@
 // Classifies what a reader did with damaged bytes.
 
-import ./reading { Reading }
+import ./reading { Reading, hides_wrong_record }
 
 // These are in order, from best to worst.
 pub table Outcome    | label: Str {
@@ -31,9 +31,7 @@ pub fn classify<R: Equal + Owned>(
   reading: Reading<R>,
   extra_loss: Size,
 ) -> Outcome {
-  claim every index, record in reading.records {
-    if not originals.has(record) and not reading.is_suspect(index) { result is :silent_corruption }
-  }
+  claim if hides_wrong_record(reading, originals) { result is :silent_corruption }
 
   if not follows(originals, reading, skips_suspects: true) { return :silent_corruption }
 

@@ -1,11 +1,9 @@
-import ./span { Span }
-
 // Why a survey or a trial couldn't be made.
 pub type Problem =
   | valid_encoding_refused(error: Text)
   | valid_encoding_misread(record: Size)
   | wrong_span_count(spans: Size, records: Size)
-  | outside_encoding(span: Span, size: Size)
+  | outside_encoding(end: Int, size: Size)
   | interrupted
 
 pub Problem is Shown {
@@ -16,7 +14,7 @@ pub Problem is Shown {
         "the undamaged encoding and the given records differ at record {record}"
       :wrong_span_count(spans, records) =>
         "each record needs one span, but there are {spans} for {records}"
-      :outside_encoding(span, size) => "bytes {span} go past the encoding's end at {size}"
+      :outside_encoding(end, size) => "a range ends at {end}, but the encoding ends at {size}"
       :interrupted => "the work was canceled before the reader finished"
     }
   }

@@ -5,6 +5,7 @@ pub type Reading<R: Owned> {
   suspects: Set<Size> = Set(),
   are_all_suspect: Bool = false,
 }
+  claim every index in @suspects { index < @records.size }
 
 pub fn Reading.new() -> Reading<R> { Reading {} }
 
@@ -14,16 +15,24 @@ pub fn Reading.of(take records: List<R>) -> Reading<R> { Reading { records } }
 // An error, with no records.
 pub fn Reading.refused(message: Str) -> Reading<R> { Reading { errors: [message] } }
 
-pub fn Reading.add(edit self, take record: R) { @records.push(record) }
+pub fn Reading.add(edit self, take record: R) {
+  claim @is_suspect(old @records.size) == old @are_all_suspect
+
+  @records.push(record)
+}
 
 // Reports that something was skipped or repaired. That's no warning about the records that are
 // returned, which the reader's caller would go on to trust.
-pub fn Reading.add_error(edit self, message: Str) { @errors.push(message) }
+pub fn Reading.add_error(edit self, message: Str) {
+  claim every index: Size { @is_suspect(index) == (old self).is_suspect(index) }
+
+  @errors.push(message)
+}
 
 // Returns a record, with a warning that it may be wrong.
 pub fn Reading.add_suspect(edit self, take record: R, message: Str) {
-  @suspects.add(@records.size)
   @add(record)
+  @suspects.add(@records.size - 1)
   @add_error(message)
 }
 
@@ -35,3 +44,10 @@ pub fn Reading.suspect_all(edit self, message: Str) {
 
 // Whether the reader warned about the record at `index`.
 pub fn Reading.is_suspect(self, index: Size) -> Bool { @are_all_suspect or @suspects.has(index) }
+
+// Whether a changed or invented record was returned without a warning about it.
+pub spec fn hides_wrong_record<R: Equal + Owned>(reading: Reading<R>, originals: [R]) -> Bool {
+  any index, record in reading.records {
+    not originals.has(record) and not reading.is_suspect(index)
+  }
+}

@@ -3,7 +3,7 @@
 import ./alignment { Alignment, Counts, align }
 import ./damage { Damage }
 import ./outcome { Outcome, classify }
-import ./reading { Reading }
+import ./reading { Reading, hides_wrong_record }
 import ./sample { Sample, count_extra_loss }
 
 // `extra_loss` counts the altered and lost records that the damage didn't hit.
@@ -18,6 +18,11 @@ pub fn judge<R: Key + Copy + Owned>(
   take reading: Reading<R>,
 ) -> Examination<R> {
   claim result.trial.damage == damage and result.trial.counts.originals() == sample.records.size
+  claim if hides_wrong_record(result.reading, sample.records) {
+    result.trial.outcome is :silent_corruption
+  }
+
+  claim identical(result.reading, old reading)
 
   alignment = align(sample.records, reading.records)
   extra_loss = count_extra_loss(sample, damage, alignment.fates)

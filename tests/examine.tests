@@ -72,14 +72,13 @@ test "spans and damage have to fit the sample" {
   expect examine(too_few, read_raw, :cut_tail(0)) fails Problem.wrong_span_count(1, 2)
 
   too_long = Sample { ..raw("a"), spans: [Span { start: 0, end: 2 }] }
-  expect examine(too_long, read_raw, :cut_tail(0)) fails Problem.outside_encoding(
-    Span { start: 0, end: 2 },
-    1,
-  )
-  expect examine(raw("a"), read_raw, :cut_tail(1)) fails Problem.outside_encoding(
-    Span { start: 1, end: 2 },
-    1,
-  )
+  expect examine(too_long, read_raw, :cut_tail(0)) fails Problem.outside_encoding(2, 1)
+  expect examine(raw("a"), read_raw, :cut_tail(1)) fails Problem.outside_encoding(2, 1)
+}
+
+test "damage at the largest offset is refused, and doesn't overflow" {
+  damage = Damage.cut_tail(Size.largest())
+  expect examine(raw("a"), read_raw, damage) fails Problem.outside_encoding(_, 1)
 }
 
 test "a reader that's canceled isn't judged" {

@@ -67,7 +67,7 @@ expect survey(checked("a"), read_raw) fails Problem.valid_encoding_misread(1)
 
 test "a plan has to fit the encoding" {
   span = Span { start: 0, end: 2 }
-  expect survey(raw("a"), read_raw, Plan { span }) fails Problem.outside_encoding(span, 1)
+  expect survey(raw("a"), read_raw, Plan { span }) fails Problem.outside_encoding(2, 1)
 }
 
 // These are each other's complements, so that a reader that loses its place finds false records.
