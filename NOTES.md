@@ -17,3 +17,14 @@
 4. A range that no trial tested stays marked untested.
 5. The map and the worst losses never make a format look safer than one of its trials showed.
 6. A reader that returns only true records, in order, is never accused of corruption.
+
+## Other rules
+- A trial has one act of damage, made on a fresh copy of the encoding.
+- A cut is shown at the first byte that it removes, and tests no other byte.
+- Damage to a block tests the whole block, even a byte in it that keeps its value. A swap tests both blocks.
+- The last block may be short. It's swapped only with the block before it.
+- A record that comes back unchanged but out of order is counted as intact, and also as moved.
+- A wrong record in a missing original's place makes that original altered. Any other is invented.
+  If several originals are missing there, the first ones are taken to be altered.
+- Of trials with equal losses, the first is the worst.
+- A survey that's canceled fails with `:interrupted`, and gives no partial map.

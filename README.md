@@ -1,4 +1,145 @@
 # damagemap
+What can one bad byte cost? This Stet package is for designers of logs and save formats. Give it a
+valid encoding, its records and your reader. It flips bits, zeroes, repeats and swaps blocks, and cuts
+off the tail, and then maps where the reader notices, recovers, loses extra records or silently
+returns wrong data.
 
-Damages a stored byte sequence region by region, and maps where its reader notices, recovers, loses
-extra records or silently returns wrong data.
+## Start
+Add the package to your program:
+
+    stet add path/to/this/folder local/damagemap
+
+In package.stet, put `may use tasks` on an indented line below its entry. That lets it survive a
+reader that panics.
+
+```stet
+import local/damagemap { Plan, Reading, Sample, survey }
+
+// Each score is stored twice.
+fn read_scores(bytes: [u8]) -> Reading<u8> {
+  var reading = Reading<u8>()
+  for pair in bytes.chunks(2) {
+    if pair is [score, again] and score == again {
+      reading.add(score)
+    } else {
+      reading.add_error("bad score")
+      break
+    }
+  }
+
+  reading
+}
+
+fn main() {
+  sample = Sample<u8> { encoding: [7, 7, 0, 0, 9, 9], records: [7, 0, 9] }
+  map = survey(sample, read_scores, Plan { kinds: [:flip_bit, :zero_block], block_size: 2 })
+  Console.print("{map}")
+}
+```
+```text
+3 records in 6 bytes
+No spans were given, so any loss of two or more records is extra.
+
+damage          trials  excluded  worst loss  caused by             worst outcome
+flip a bit          48         0           3  flip bit 0 of byte 0  extra loss
+zero a block         2         1           1  zero 0..2             silent corruption
+repeat a block       0         0                                    untested
+swap blocks          0         0                                    untested
+cut the tail         0         0                                    untested
+
+damage          bytes  worst outcome      worst loss
+flip a bit      0..4   extra loss                  3
+                4..6   noticed                     1
+zero a block    0..2   silent corruption           1
+                2..4   untested
+                4..6   silent corruption           1
+repeat a block  0..6   untested
+swap blocks     0..6   untested
+cut the tail    0..6   untested
+```
+Bytes 2..4 were zero already, so zeroing them tested nothing. A *loss* is the number of original
+records that were altered or lost. demo/main.stet compares two designs for a checksummed log.
+
+## What you supply
+**A `Sample`** has the `encoding` and its `records`, which can be of any type that a Map takes as a
+key. For a float, use its `bits()`. If you can, add `spans`, with a `Span { start, end }` for each
+record's bytes. Then a loss is *extra* only if the damage didn't hit that record. Without spans, any
+loss of two or more records is extra.
+
+**A reader** takes bytes and returns a `Reading`:
+
+| Call | Meaning |
+|-|-|
+| `add(record)` | Returns a record as good. |
+| `add_error(message)` | Something was skipped or repaired. This doesn't excuse a wrong record. |
+| `add_suspect(record, message)` | Returns a record, with a warning that it may be wrong. |
+| `suspect_all(message)` | Warns that any of the records may be wrong. |
+
+Wrap an all-or-nothing decoder as
+`bytes => Reading.of(decode(bytes)) catch e { Reading.refused("{e}") }`. A failure that you don't
+catch ends the survey. So does a `Problem`, such as a reader that doesn't give exactly the records,
+with no errors, for the undamaged encoding.
+
+**A `Plan`** is optional:
+
+| Field | Default | Meaning |
+|-|-|-|
+| `kinds` | all five | `:flip_bit`, `:zero_block`, `:repeat_block`, `:swap_blocks` and `:cut_tail` |
+| `block_size` | 16 | A block is zeroed, inserted again after itself, or swapped with the next. |
+| `span` | everything | The bytes to test. Blocks are counted from its start. |
+| `stride` | 1 | Tests only bytes and blocks that start at least this many bytes apart. |
+
+By default there are about nine trials for each byte, and each reads the whole encoding. With a simple
+reader of lines, 16 KiB took 4 seconds and 64 KiB took a minute. For more, set `span` or `stride`.
+
+**Limits** are optional too, and without them a reader that loops forever hangs the survey. Pass
+`limits: tasks.Limits { cpu: :total(1s), memory: 64 << 20 }` to limit each call of the reader.
+
+## What you get
+Each trial has one outcome. From best to worst:
+
+| Outcome | What the reader did |
+|-|-|
+| `:harmless` | Returned every record, with no error. |
+| `:recovered` | Returned every record, and reported the damage. |
+| `:noticed` | Reported the damage, and lost records, but no extra ones. |
+| `:extra_loss` | Reported the damage, and lost extra records. |
+| `:flagged_corruption` | Returned wrong records, and warned about each. |
+| `:crashed` | Panicked, or went over a limit. Every record counts as lost. |
+| `:silent_loss` | Lost records, with no error. |
+| `:silent_corruption` | Returned a changed, invented, repeated or reordered record as good. |
+
+`survey` returns a `DamageMap`:
+
+| Member | What it gives |
+|-|-|
+| `regions()`, `regions_of(kind)` | Byte ranges, each with its `worst` outcome and loss, or none if it's untested |
+| `worst_loss(kind)` | The trial of that kind with the largest loss |
+| `count(outcome)` | A number of trials, as in `expect map.count(:silent_corruption) == 0` |
+| `trials`, `trials_of(kind)`, `trials_at(offset)` | Trials, each with its `damage`, `outcome`, `counts` and `extra_loss` |
+| `excluded` | The damage that would have changed nothing |
+| `"{map}"`, `summary()` | The report above, or just its first table |
+
+To look into a trial, call `examine(sample, reader, trial.damage)`. It returns the `reading`, and an
+`alignment` that says whether each original is intact, altered or lost.
+
+Records are compared by value. So if damage turns one record into an exact copy of another that it
+also loses, that can look like a plain loss. Distinct records make the best sample.
+
+## What's proved
+These hold for calls that return. The generic code is proved with Int records.
+
+- If the reader returns a record that equals none of the originals, and hasn't warned about it, the
+  trial is silent corruption. `add_error` never counts as such a warning.
+- In every trial, the intact, altered and lost records add up to the number of originals.
+- Every trial changed the bytes, and no excluded damage would have.
+- The regions made from a list of trials cover each byte once. A byte is untested exactly when none of
+  those trials tested it, and its region never shows a better outcome or a smaller loss than one that did.
+- `worst_loss` is a real trial of that kind, and no trial of that kind lost more.
+
+**Only tested:** that repeated and reordered records are found and true ones are never called corrupt
+(against brute force, on short readings); the other outcomes; which record gets which fate; extra
+losses; which damage a plan tries; which trials go to each kind's regions; that a region is no worse
+than its trials; crashes; and the report.
+
+**Checked at run time:** the sample and the ranges that you pass, and the package's own indexes.
