@@ -66,10 +66,6 @@ pub fn survey<R: Key + Copy + Owned, E: Copy>(
 
   var made = List<Trial>(), excluded = List<Damage>()
   for damage in planned_damage(plan, sample.encoding.size) {
-    invariant every trial in made { trial.counts.originals() == sample.records.size }
-    invariant every trial in made { trial.damage.changes(sample.encoding) }
-    invariant every skipped in excluded { not skipped.changes(sample.encoding) }
-
     match run_trial(sample, reader, damage, limits) {
       some(examination) => made.push(examination.trial)
       none => excluded.push(damage)

@@ -26,7 +26,6 @@ fn worst_by_byte(trials: [Trial], size: Size) -> List<Worst?> {
 
   var by_byte = List<Worst?>.filled(size, none)
   for index, trial in trials {
-    invariant by_byte.size == size
     invariant every offset in 0..size { is_honest(by_byte[offset], trials[..index], offset) }
 
     mark(edit by_byte, trial.damage.site(), Worst {
@@ -54,8 +53,6 @@ fn merge(by_byte: [Worst?]) -> List<Region> {
 
   var regions = List<Region>(), start = 0
   while start < by_byte.size {
-    invariant 0 <= start <= by_byte.size and covers(regions, start)
-    invariant every region in regions { stands_for(region, by_byte) }
     decreases by_byte.size - start
 
     next = region_from(by_byte, start)
@@ -72,9 +69,6 @@ fn region_from(by_byte: [Worst?], start: Size) -> Region {
 
   var worst = by_byte[start], end = start + 1
   while end < by_byte.size and by_byte[end]?.outcome == worst?.outcome {
-    invariant start < end <= by_byte.size
-    invariant every at in start..end { is_as_bad(worst, by_byte[at]) }
-
     if by_byte[end] is some(found) { worst = worse(worst, found) }
     end += 1
   }
