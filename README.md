@@ -127,7 +127,8 @@ Records are compared by value. So if damage turns one record into an exact copy 
 also loses, that can look like a plain loss. Distinct records make the best sample.
 
 ## What's proved
-These hold for calls that return. The generic code is proved with Int records.
+These hold for calls that return. Generic code is proved for Int and Text records, and `survey` for
+the readers in this package. For your own types and readers, it's the same code but not a checked proof.
 
 - If the reader returns a record that equals none of the originals, and hasn't warned about it, the
   trial is silent corruption. `add_error` never counts as such a warning.
@@ -139,7 +140,7 @@ These hold for calls that return. The generic code is proved with Int records.
 
 **Only tested:** that repeated and reordered records are found and true ones are never called corrupt
 (against brute force, on short readings); the other outcomes; which record gets which fate; extra
-losses; which damage a plan tries; which trials go to each kind's regions; that a region is no worse
-than its trials; crashes; and the report.
+losses; which records a warning covers; that a survey tries all that its plan calls for; sorting
+trials by kind; that a region is no worse than its trials; crashes; and the report.
 
 **Checked at run time:** the sample and the ranges that you pass, and the package's own indexes.
