@@ -49,6 +49,8 @@ pub fn survey<R: Key + Copy + Owned, E: Copy>(
   plan: Plan = Plan {},
   limits: Limits = Limits {},
 ) -> DamageMap fails E | Problem uses tasks {
+  claim before call_reader(limits: given) { given == limits }
+
   claim if succeeds {
     every trial in result.trials { trial.counts.originals() == sample.records.size }
   }
@@ -89,6 +91,8 @@ pub fn examine<R: Key + Copy + Owned, E: Copy>(
   damage: Damage,
   limits: Limits = Limits {},
 ) -> Examination<R>? fails E | Problem uses tasks {
+  claim before call_reader(limits: given) { given == limits }
+
   check_inside(damage.size_needed(), sample.encoding)
   check_sample(sample, reader, limits)
   run_trial(sample, reader, damage, limits)
