@@ -27,4 +27,5 @@
 - A wrong record in a missing original's place makes that original altered. Any other is invented.
   If several originals are missing there, the first ones are taken to be altered.
 - Of trials with equal losses, the first is the worst.
-- A survey that's canceled fails with `:interrupted`, and gives no partial map.
+- A survey or an examination that's canceled fails with `:interrupted`, whether its reader then returns,
+  fails or panics. There's no partial map.

@@ -49,7 +49,7 @@ pub fn survey<R: Key + Copy + Owned, E: Copy>(
   plan: Plan = Plan {},
   limits: Limits = Limits {},
 ) -> DamageMap fails E | Problem uses tasks {
-  claim before call_reader(limits: given) { given == limits }
+  claim before call_isolated(limits: given) { given == limits }
 
   claim if succeeds {
     every trial in result.trials { trial.counts.originals() == sample.records.size }
@@ -91,7 +91,7 @@ pub fn examine<R: Key + Copy + Owned, E: Copy>(
   damage: Damage,
   limits: Limits = Limits {},
 ) -> Examination<R>? fails E | Problem uses tasks {
-  claim before call_reader(limits: given) { given == limits }
+  claim before call_isolated(limits: given) { given == limits }
 
   check_inside(damage.size_needed(), sample.encoding)
   check_sample(sample, reader, limits)
@@ -161,6 +161,20 @@ fn call_reader<R: Copy + Owned, E: Copy>(
   bytes: [u8],
   limits: Limits,
 ) -> Call<R> fails E | Problem {
+  call = call_isolated(reader, bytes, limits) catch failure {
+    check_not_canceled()
+    fail failure
+  }
+
+  check_not_canceled()
+  call
+}
+
+fn call_isolated<R: Copy + Owned, E: Copy>(
+  reader: concurrent fn([u8]) -> Reading<R> fails E,
+  bytes: [u8],
+  limits: Limits,
+) -> Call<R> fails E | Problem {
   reading = tasks.isolated(limits: limits, () => reader(bytes)) catch tasks.StopReport(report) {
     match report.reason {
       :panic | :memory | :cpu => return :crashed("{report}")
@@ -168,7 +182,11 @@ fn call_reader<R: Copy + Owned, E: Copy>(
     }
   }
 
-  // A canceled reader's waits are cut short, so what it returned says nothing about the damage.
-  if tasks.is_canceled() { fail Problem.interrupted }
   :returned(reading)
+}
+
+// A canceled reader's waits are cut short, so whether it then returns, fails or panics says nothing
+// about the damage.
+fn check_not_canceled() fails Problem {
+  if tasks.is_canceled() { fail :interrupted }
 }
