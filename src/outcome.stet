@@ -23,7 +23,25 @@ pub table Outcome    | label: Str {
 }
 
 // 0 for the best outcome, and higher for each worse one.
-pub fn Outcome.severity(self) -> Int { Int(self) }
+pub fn Outcome.severity(self) -> Int {
+  claim result == @rank()
+
+  Int(self)
+}
+
+// The order in README.md. Claims use this, so that they don't follow a slip in the table above.
+pub spec fn Outcome.rank(self) -> Int {
+  match self {
+    :harmless => 0
+    :recovered => 1
+    :noticed => 2
+    :extra_loss => 3
+    :flagged_corruption => 4
+    :crashed => 5
+    :silent_loss => 6
+    :silent_corruption => 7
+  }
+}
 
 // This looks at the records themselves, so that no guess in an alignment can hide a corruption.
 pub fn classify<R: Equal + Owned>(

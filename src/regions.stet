@@ -100,7 +100,7 @@ pub spec fn is_honest(worst: Worst?, trials: [Trial], offset: Int) -> Bool {
   (worst is none or any trial in trials { trial.damage.tests(offset) }) and every trial in trials {
     if trial.damage.tests(offset) {
       worst is some(shown)
-        and Int(shown.outcome) >= Int(trial.outcome)
+        and shown.outcome.rank() >= trial.outcome.rank()
         and shown.loss >= trial.counts.altered + trial.counts.lost
     }
   }
