@@ -2,7 +2,7 @@
 
 import ./damage { Damage, Kind }
 import ./outcome { Outcome }
-import ./regions { Region, find_regions }
+import ./regions { Region, find_regions, is_honest_map }
 import ./report
 import ./trial { Trial }
 
@@ -26,20 +26,30 @@ pub DamageMap is Shown {
 pub fn DamageMap.summary(self) -> Text { report.summary(self) }
 
 // The worst outcome in each range of bytes, from the first byte to the last.
-pub fn DamageMap.regions(self) -> List<Region> { find_regions(@trials, @size) }
+pub fn DamageMap.regions(self) -> List<Region> {
+  claim is_honest_map(result, @trials, @size)
+
+  find_regions(@trials, @size)
+}
 
 // The same, for one kind of damage.
 pub fn DamageMap.regions_of(self, kind: Kind) -> List<Region> {
+  claim is_honest_map(result, @trials.filter(trial => trial.damage.kind() == kind), @size)
+
   find_regions(@trials_of(kind), @size)
 }
 
 // How many trials had this outcome.
 pub fn DamageMap.count(self, outcome: Outcome) -> Size {
+  claim (result == 0) == every trial in @trials { trial.outcome != outcome }
+
   @trials.count(trial => trial.outcome == outcome)
 }
 
 // The trials that tested this byte.
 pub fn DamageMap.trials_at(self, offset: Size) -> List<Trial> {
+  claim result == @trials.filter(trial => trial.damage.tests(offset))
+
   @trials.filter(trial => trial.damage.site().has(offset))
 }
 

@@ -12,10 +12,7 @@ pub data Region { span: Span, worst: Worst? }
 
 // Divides `size` bytes into regions, in order.
 pub fn find_regions(trials: [Trial], size: Size) -> List<Region> {
-  claim covers(result, size)
-  claim every region in result {
-    every offset in region.span.start..region.span.end { is_honest(region.worst, trials, offset) }
-  }
+  claim is_honest_map(result, trials, size)
 
   merge(worst_by_byte(trials, size))
 }
@@ -87,17 +84,29 @@ fn worse(so_far: Worst?, found: Worst) -> Worst {
   Worst { outcome, loss: max(known.loss, found.loss) }
 }
 
+// The regions cover `size` bytes, and are honest about each.
+pub spec fn is_honest_map(regions: [Region], trials: [Trial], size: Int) -> Bool {
+  covers(regions, size) and every region in regions {
+    every offset in region.span.start..region.span.end { is_honest(region.worst, trials, offset) }
+  }
+}
+
 // Each byte is in exactly one region.
-pub spec fn covers(regions: [Region], size: Int) -> Bool {
+spec fn covers(regions: [Region], size: Int) -> Bool {
   if regions.size == 0 { return size == 0 }
   regions[0].span.start == 0
     and regions[regions.size - 1].span.end == size
     and every at in 1..regions.size { regions[at - 1].span.end == regions[at].span.start }
 }
 
-// The byte is marked untested just if no trial tested it, and no trial that did was any worse.
-pub spec fn is_honest(worst: Worst?, trials: [Trial], offset: Int) -> Bool {
-  (worst is none or any trial in trials { trial.damage.tests(offset) }) and every trial in trials {
+// The byte is marked untested just if no trial tested it. Otherwise it shows the outcome of a trial
+// that did, and none of those was any worse.
+spec fn is_honest(worst: Worst?, trials: [Trial], offset: Int) -> Bool {
+  is_seen = worst is none or any trial in trials {
+    trial.damage.tests(offset) and worst?.outcome == trial.outcome
+  }
+
+  is_seen and every trial in trials {
     if trial.damage.tests(offset) {
       worst is some(shown)
         and shown.outcome.rank() >= trial.outcome.rank()
