@@ -3,6 +3,7 @@
 import unicode { format_table }
 import ./damage { Kind }
 import ./map { DamageMap }
+import ./outcome { Outcome }
 
 // A table with a row for each kind of damage.
 pub fn summary(map: DamageMap) -> Text {
@@ -21,9 +22,13 @@ pub fn summary(map: DamageMap) -> Text {
 }
 
 fn summary_row(map: DamageMap, kind: Kind) -> List<Text> {
+  claim result.size == 6 and result[0] == kind.label
+  claim result[3] == if map.worst_loss(kind) is some(worst) { "{worst.counts.loss()}" } else { "" }
+  claim result[5] == if worst_outcome(map, kind) is some(worst) { worst.label } else { "untested" }
+
   trials = map.trials_of(kind)
   excluded = map.excluded.count(damage => damage.kind() == kind)
-  outcome = trials.max_by(trial => trial.outcome.severity())?.outcome.label else "untested"
+  outcome = worst_outcome(map, kind)?.label else "untested"
   var loss = "", cause = ""
   if map.worst_loss(kind) is some(worst) {
     loss = "{worst.counts.loss()}"
@@ -31,6 +36,21 @@ fn summary_row(map: DamageMap, kind: Kind) -> List<Text> {
   }
 
   [kind.label, "{trials.size}", "{excluded}", loss, cause, outcome]
+}
+
+// The worst outcome of any trial of this kind, or none if there was no trial.
+fn worst_outcome(map: DamageMap, kind: Kind) -> Outcome? {
+  claim if result is some(worst) {
+    any trial in map.trials { trial.damage.kind() == kind and trial.outcome == worst }
+  }
+
+  claim every trial in map.trials {
+    if trial.damage.kind() == kind {
+      result is some(worst) and worst.rank() >= trial.outcome.rank()
+    }
+  }
+
+  map.trials_of(kind).max_by(trial => trial.outcome.severity())?.outcome
 }
 
 // The summary, and then the regions for each kind of damage.

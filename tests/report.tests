@@ -1,4 +1,4 @@
-import damagemap { Plan, survey }
+import damagemap { Counts, Damage, DamageMap, Kind, Outcome, Plan, Span, Trial, survey }
 import ./formats { checked, raw, read_raw, read_skipping }
 
 test "a report shows the worst losses, the regions and what wasn't tested" {
@@ -27,3 +27,106 @@ test "a report shows the worst losses, the regions and what wasn't tested" {
 }
 
 expect survey(checked("a"), read_skipping).summary().starts_with("1 record in 2 bytes\n\ndamage")
+
+// Splits a table into cells, which are at least two spaces apart. Empty cells and the heading are
+// left out.
+fn rows_of(table_text: Str) -> List<List<Text>> {
+  table_text.lines()[1..].map(line => {
+    line.split_text("  ").filter(cell => not cell.is_blank()).map(cell => copy cell.trim())
+  })
+}
+
+test "the summary's worst outcome and worst loss can come from different, later trials" {
+  map = survey(checked("ab"), read_skipping, Plan {
+    kinds: [:cut_tail],
+    span: Span { start: 1, end: 4 },
+  })
+
+  expect map.trials.map(trial => trial.outcome) == [:noticed, :silent_loss, :noticed]
+  expect map.summary()
+    .ends_with("cut the tail         3         0           2  cut at 1   silent loss\n")
+}
+
+type Offset = Int where 0 <= it <= 3
+type Loss = Int where 0 <= it <= 6
+
+// A trial, in a map of five bytes.
+data Made { kind: Kind, offset: Offset, outcome: Outcome, altered: Loss, lost: Loss }
+
+fn Made.damage(self) -> Damage {
+  block = Span { start: @offset, end: @offset + 1 }
+  match @kind {
+    :flip_bit => :flip_bit(@offset, 0)
+    :zero_block => :zero_block(block)
+    :repeat_block => :repeat_block(block)
+    :swap_blocks => :swap_blocks(block, 1)
+    :cut_tail => :cut_tail(@offset)
+  }
+}
+
+fn Made.tests(self, byte: Int) -> Bool {
+  byte == @offset or (@kind is :swap_blocks and byte == @offset + 1)
+}
+
+fn Made.loss(self) -> Int { @altered + @lost }
+
+fn map_of(made: [Made]) -> DamageMap {
+  trials = made.map(one => Trial {
+    damage: one.damage(),
+    outcome: one.outcome,
+    counts: Counts {
+      intact: 12 - one.loss(),
+      altered: one.altered,
+      lost: one.lost,
+      invented: 0,
+      moved: 0,
+    },
+    extra_loss: 0,
+  })
+
+  DamageMap { size: 5, record_count: 12, has_spans: true, trials, excluded: [] }
+}
+
+fn worst_label(made: [Made]) -> Text {
+  Outcome.all.last_where(outcome => made.any(one => one.outcome == outcome))?.label else "untested"
+}
+
+test "the summary shows the worst of each kind's trials" (made: List<Made>) {
+  expected = Kind.all.map(kind => {
+    of_kind = made.filter(one => one.kind == kind)
+    var row: List<Text> = [kind.label, "{of_kind.size}", "0"]
+    if of_kind.map(one => one.loss()).max() is some(most) {
+      row.push("{most}")
+      if most > 0 {
+        row.push("{of_kind.filter(one => one.loss() == most)[0].damage()}")
+      }
+    }
+
+    row + [worst_label(of_kind)]
+  })
+
+  [_, table_text] = map_of(made).summary().split_text("\n\n").list() else panic("one table")
+  expect rows_of(table_text) == expected
+}
+
+test "the report shows the worst trials of each range" (made: List<Made>) {
+  var expected = List<List<Text>>()
+  for kind in Kind.all {
+    of_kind = made.filter(one => one.kind == kind)
+    labels = List.filled_by(5, byte => worst_label(of_kind.filter(one => one.tests(byte))))
+    var start = 0
+    for end in 1..=5 {
+      if labels.get(end) == labels.get(start) { continue }
+      var row: List<Text> = ["{start}..{end}", labels[start]]
+      if start == 0 { row.insert(0, kind.label) }
+      in_range = of_kind.filter(one => any byte in start..end { one.tests(byte) })
+      if in_range.map(one => one.loss()).max() is some(most) { row.push("{most}") }
+      expected.push(row)
+      start = end
+    }
+  }
+
+  map = map_of(made)
+  regions = "{map}".strip_prefix("{map.summary()}\n") else panic("the summary comes first")
+  expect rows_of(regions) == expected
+}
