@@ -1,6 +1,7 @@
 // Classifies what a reader did with damaged bytes.
 
-import ./reading { Reading, hides_wrong_record }
+import ./order { is_subsequence, match_first, nothing_left_out }
+import ./reading { Reading, hides_wrong_record, trusted_are_true }
 
 // These are in order, from best to worst.
 pub table Outcome    | label: Str {
@@ -50,7 +51,16 @@ pub fn classify<R: Equal + Owned>(
   extra_loss: Size,
 ) -> Outcome {
   claim if hides_wrong_record(reading, originals) { result is :silent_corruption }
+  claim if is_subsequence(reading.records, originals) {
+    result is not :silent_corruption | :flagged_corruption
+  }
 
+  claim every outcome: Outcome {
+    describes(outcome, originals, reading, extra_loss) == (outcome == result)
+  }
+
+  proof trusted_are_true(reading, 0, originals)
+  proof nothing_left_out(reading.records, originals)
   if not follows(originals, reading, skips_suspects: true) { return :silent_corruption }
 
   has_errors = not reading.errors.is_empty()
@@ -73,12 +83,55 @@ fn follows<R: Equal + Owned>(
   reading: Reading<R>,
   skips_suspects: Bool = false,
 ) -> Bool {
+  claim result == is_subsequence(looked_at(reading, skips_suspects, 0), originals)
+
   var next = 0
   for index, record in reading.records {
+    invariant 0 <= next <= originals.size
+    invariant is_subsequence(looked_at(reading, skips_suspects, 0), originals)
+      == is_subsequence(looked_at(reading, skips_suspects, index), originals[next..])
+
     if skips_suspects and reading.is_suspect(index) { continue }
+    spec rest = looked_at(reading, skips_suspects, index)
+    prove rest.size > 0 and rest[0] == record
+    prove identical(rest[1..], looked_at(reading, skips_suspects, index + 1))
     skipped = originals[next..].find(record) else return false
+    proof match_first(rest, originals[next..], skipped)
     next += skipped + 1
   }
 
   true
+}
+
+spec fn looked_at<R: Equal + Owned>(reading: Reading<R>, skips_suspects: Bool, start: Int) -> [R] {
+  if skips_suspects {
+    reading.trusted_from(start)
+  } else if 0 <= start <= reading.records.size {
+    reading.records[start..]
+  } else {
+    []
+  }
+}
+
+// What each outcome says about a reader that returned, as in README.md.
+pub spec fn describes<R: Equal + Owned>(
+  outcome: Outcome,
+  originals: [R],
+  reading: Reading<R>,
+  extra_loss: Int,
+) -> Bool {
+  are_true = is_subsequence(reading.records, originals)
+  are_trusted_true = is_subsequence(reading.trusted_from(0), originals)
+  is_whole = reading.records == originals
+  is_reported = reading.errors.size > 0
+  match outcome {
+    :harmless => is_whole and not is_reported
+    :recovered => is_whole and is_reported
+    :noticed => are_true and not is_whole and is_reported and extra_loss == 0
+    :extra_loss => are_true and not is_whole and is_reported and extra_loss > 0
+    :flagged_corruption => are_trusted_true and not are_true
+    :crashed => false
+    :silent_loss => are_true and not is_whole and not is_reported
+    :silent_corruption => not are_trusted_true
+  }
 }

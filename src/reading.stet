@@ -1,3 +1,5 @@
+import ./order { is_subsequence }
+
 // What a reader made of some bytes: the records that it returned, and the errors that it reported.
 pub type Reading<R: Owned> {
   pub readonly records: List<R> = [],
@@ -79,5 +81,35 @@ pub fn Reading.is_suspect(self, index: Size) -> Bool {
 pub spec fn hides_wrong_record<R: Equal + Owned>(reading: Reading<R>, originals: [R]) -> Bool {
   any index, record in reading.records {
     not originals.has(record) and not reading.is_suspect(index)
+  }
+}
+
+// The records that were returned as good, from position `start` on.
+pub spec fn Reading.trusted_from(self, start: Int) -> [R] {
+  decreases @records.size - start
+  claim if @errors.size == 0 and 0 <= start <= @records.size {
+    identical(result, @records[start..])
+  }
+
+  if not (0 <= start < @records.size) { return [] }
+  if @is_suspect(start) {
+    @trusted_from(start + 1)
+  } else {
+    [@records[start]] + @trusted_from(start + 1)
+  }
+}
+
+// If all of the records are true, so are the ones that were returned as good.
+pub proof fn trusted_are_true<R: Equal + Owned>(reading: Reading<R>, start: Int, originals: [R]) {
+  require 0 <= start <= reading.records.size
+  claim if is_subsequence(reading.records[start..], originals) {
+    is_subsequence(reading.trusted_from(start), originals)
+  }
+
+  decreases originals.size
+
+  if start < reading.records.size and originals.size > 0 {
+    trusted_are_true(reading, start, originals[1..])
+    trusted_are_true(reading, start + 1, originals[1..])
   }
 }

@@ -1,0 +1,45 @@
+// What the claims mean by "true records, in order".
+
+// Whether `part` is `whole`, perhaps with some items left out. This tries every way to leave them
+// out, where the code takes the first match.
+pub spec fn is_subsequence<R: Exact + Equal>(part: [R], whole: [R]) -> Bool {
+  claim if result {
+    part.size <= whole.size and every item in part { whole.has(item) }
+  }
+
+  if part.size == 0 { return true }
+  if whole.size == 0 { return false }
+  (part[0] == whole[0] and is_subsequence(part[1..], whole[1..]))
+    or is_subsequence(part, whole[1..])
+}
+
+// Taking a match at the front never spoils the rest.
+pub proof fn match_front<R: Exact + Equal>(part: [R], whole: [R]) {
+  require part.size > 0, whole.size > 0, part[0] == whole[0]
+  claim is_subsequence(part, whole) == is_subsequence(part[1..], whole[1..])
+
+  drop_first(part, whole[1..])
+}
+
+// So it's enough to look after the first match.
+pub proof fn match_first<R: Exact + Equal>(part: [R], whole: [R], at: Int) {
+  require part.size > 0, 0 <= at < whole.size, whole[at] == part[0]
+  require every before in 0..at { whole[before] != part[0] }
+  claim is_subsequence(part, whole) == is_subsequence(part[1..], whole[at + 1..])
+
+  if at == 0 { match_front(part, whole) } else { match_first(part, whole[1..], at - 1) }
+}
+
+proof fn drop_first<R: Exact + Equal>(part: [R], whole: [R]) {
+  require part.size > 0
+  claim if is_subsequence(part, whole) { is_subsequence(part[1..], whole) }
+
+  if whole.size > 0 { drop_first(part, whole[1..]) }
+}
+
+// Only the whole list has nothing left out.
+pub proof fn nothing_left_out<R: Exact + Equal>(part: [R], whole: [R]) {
+  claim (part == whole) == (is_subsequence(part, whole) and part.size == whole.size)
+
+  if part.size > 0 and whole.size > 0 { nothing_left_out(part[1..], whole[1..]) }
+}
