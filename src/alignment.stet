@@ -1,6 +1,7 @@
 // Lines up the records that a reader returned with the originals.
 
 import diff
+import ./order { is_subsequence, match_front }
 
 // What became of an original record. The number is an index into the returned records.
 pub type Fate = intact(Size) | altered(Size) | lost
@@ -20,6 +21,7 @@ pub spec fn Counts.originals(self) -> Int { @intact + @altered + @lost }
 
 pub fn Alignment.counts(self) -> Counts {
   claim result.originals() == @fates.size
+  claim result.are_of(self)
 
   Counts {
     intact: @fates.count(fate => fate is :intact(_)),
@@ -36,11 +38,23 @@ data Pair { original: Size, returned: Size }
 // Equal records are paired first, in order where possible. Of the rest, a returned record that's in
 // a missing original's place is that record, altered.
 pub fn align<R: Key + Copy + Owned>(originals: [R], returned: [R]) -> Alignment {
-  claim result.fates.size == originals.size
+  claim result.is_faithful(originals, returned)
+  claim if is_subsequence(returned, originals) {
+    result.invented.is_empty()
+      and result.moved.is_empty()
+      and every fate in result.fates { fate is not :altered(_) }
+  }
 
   var fates = List.filled(originals.size, Fate.lost), is_paired = List.filled(returned.size, false)
   anchors = pair_as_subsequence(originals, returned) else pair_around_changes(originals, returned)
-  for anchor in anchors {
+  for done, anchor in anchors {
+    invariant is_pairing(fates, is_paired) and only_equals_are_paired(fates, originals, returned)
+    invariant every later in anchors[done..] {
+      fates[later.original] is :lost and not is_paired[later.returned]
+    }
+
+    invariant is_paired.count(paired => paired) == done
+
     fates[anchor.original] = :intact(anchor.returned)
     is_paired[anchor.returned] = true
   }
@@ -56,10 +70,21 @@ pub fn align<R: Key + Copy + Owned>(originals: [R], returned: [R]) -> Alignment 
 // wouldn't do here: a long one may not be the shortest, and would make a plain loss look like a
 // move.
 fn pair_as_subsequence<R: Equal>(originals: [R], returned: [R]) -> List<Pair>? {
+  claim (result is not none) == is_subsequence(returned, originals)
+  claim if result is some(found) {
+    found.size == returned.size and are_anchors(found, originals, returned)
+  }
+
   var pairs = List<Pair>()
   for index, original in originals {
+    invariant pairs.size <= returned.size and are_anchors(pairs, originals, returned)
+    invariant every pair in pairs { pair.original < index and pair.returned < pairs.size }
+    invariant is_subsequence(returned, originals)
+      == is_subsequence(returned[pairs.size..], originals[index..])
+
     if pairs.size == returned.size { break }
     if returned[pairs.size] == original {
+      proof match_front(returned[pairs.size..], originals[index..])
       pairs.push(Pair { original: index, returned: pairs.size })
     }
   }
@@ -70,9 +95,14 @@ fn pair_as_subsequence<R: Equal>(originals: [R], returned: [R]) -> List<Pair>? {
 // Pairs equal records, in order. Among look-alikes, such as empty slots, a diff may see a loss and
 // an invention where records only changed in place, so pairing by position wins a tie.
 fn pair_around_changes<R: Key>(originals: [R], returned: [R]) -> List<Pair> {
+  claim are_anchors(result, originals, returned)
+
   var by_position = List<Pair>()
   if originals.size == returned.size {
     for index, original in originals {
+      invariant are_anchors(by_position, originals, returned)
+      invariant every pair in by_position { pair.original < index and pair.returned < index }
+
       if original == returned[index] { by_position.push(Pair { original: index, returned: index }) }
     }
 
@@ -80,15 +110,31 @@ fn pair_around_changes<R: Key>(originals: [R], returned: [R]) -> List<Pair> {
     if by_position.size == originals.size - 1 { return by_position }
   }
 
-  by_diff = diff.items(originals, returned).filter_map(change => {
-    if change is :same(before, after) {
-      some(Pair { original: before, returned: after })
-    } else {
-      none
-    }
-  })
-
+  by_diff = pair_by_diff(originals, returned)
   if by_diff.size > by_position.size { by_diff } else { by_position }
+}
+
+// `diff.items` has no claims, so each pair that it proposes is checked.
+fn pair_by_diff<R: Key>(originals: [R], returned: [R]) -> List<Pair> {
+  claim are_anchors(result, originals, returned)
+
+  var pairs = List<Pair>(), next = Pair { original: 0, returned: 0 }
+  for change in diff.items(originals, returned) {
+    invariant are_anchors(pairs, originals, returned)
+    invariant every pair in pairs {
+      pair.original < next.original and pair.returned < next.returned
+    }
+
+    :same(before, after) = change else continue
+    if before < next.original or after < next.returned or originals[before] != returned[after] {
+      panic("a diff pairs equal records, in order")
+    }
+
+    pairs.push(Pair { original: before, returned: after })
+    next = Pair { original: before + 1, returned: after + 1 }
+  }
+
+  pairs
 }
 
 // Pairs the equal records that are left, and returns their indexes in `returned`.
@@ -98,12 +144,32 @@ fn pair_moved<R: Key + Copy + Owned>(
   edit fates: [Fate],
   edit is_paired: [Bool],
 ) -> List<Size> {
+  proved require is_pairing(fates, is_paired) and is_paired.size == returned.size
+  proved require only_equals_are_paired(fates, originals, returned)
+  claim is_pairing(fates, is_paired) and only_equals_are_paired(fates, originals, returned)
+  claim every at, fate in fates {
+    every index, paired in is_paired {
+      if fate is :lost and not paired { returned[index] != originals[at] }
+    }
+  }
+
   var waiting = Map<R, List<Size>>(), moved = List<Size>()
-  for index in reverse unpaired(is_paired) {
+  for index in reverse 0..is_paired.size {
+    invariant are_waiting(waiting, returned, is_paired, index)
+
+    if is_paired[index] { continue }
     waiting.get_or_insert(returned[index], []).push(index)
   }
 
   for at, original in originals {
+    invariant is_pairing(fates, is_paired) and only_equals_are_paired(fates, originals, returned)
+    invariant are_waiting(waiting, returned, is_paired, 0)
+    invariant every done in 0..at {
+      every index, paired in is_paired {
+        if fates[done] is :lost and not paired { returned[index] != originals[done] }
+      }
+    }
+
     if fates[at] is not :lost { continue }
     edit candidates = waiting.get(original) else continue
     index = candidates.pop() else continue
@@ -117,10 +183,20 @@ fn pair_moved<R: Key + Copy + Owned>(
 
 // In each gap between anchors, pairs the missing originals with the unpaired returned records.
 fn pair_altered(anchors: [Pair], edit fates: [Fate], edit is_paired: [Bool]) {
+  proved require is_pairing(fates, is_paired)
+  claim is_pairing(fates, is_paired)
+    and only_adds_altered(old fates, fates, old is_paired, is_paired)
+
   var gap_start = Pair { original: 0, returned: 0 }
   for gap_end in anchors + [Pair { original: fates.size, returned: is_paired.size }] {
+    invariant is_pairing(fates, is_paired)
+      and only_adds_altered(old fates, fates, old is_paired, is_paired)
+
     var at = gap_start.original
     for index in gap_start.returned..gap_end.returned {
+      invariant is_pairing(fates, is_paired)
+        and only_adds_altered(old fates, fates, old is_paired, is_paired)
+
       if is_paired[index] { continue }
       at += (fates[at..gap_end.original].find(:lost) else break)
       fates[at] = :altered(index)
@@ -132,10 +208,148 @@ fn pair_altered(anchors: [Pair], edit fates: [Fate], edit is_paired: [Bool]) {
 }
 
 fn unpaired(is_paired: [Bool]) -> List<Size> {
+  claim every index: Size {
+    result.has(index) == (index < is_paired.size and not is_paired[index])
+  }
+
+  claim result.size == is_paired.size - is_paired.count(paired => paired)
+
   var indexes = List<Size>()
   for index, paired in is_paired {
     if not paired { indexes.push(index) }
   }
 
   indexes
+}
+
+pub spec fn Counts.are_of(self, alignment: Alignment) -> Bool {
+  @intact == alignment.fates.count(fate => fate is :intact(_))
+    and @altered == alignment.fates.count(fate => fate is :altered(_))
+    and @lost == alignment.fates.count(fate => fate is :lost)
+    and @invented == alignment.invented.size
+    and @moved == alignment.moved.size
+}
+
+// Each original has one fate, and the records bear it out.
+pub spec fn Alignment.is_faithful<R: Equal>(self, originals: [R], returned: [R]) -> Bool {
+  if @fates.size != originals.size { return false }
+
+  fates_are_true = every at, fate in @fates {
+    match fate {
+      :intact(index) => index < returned.size and returned[index] == originals[at]
+      :altered(index) => index < returned.size and returned[index] != originals[at]
+      :lost => true
+    }
+  }
+
+  // If an original isn't intact, any copy of it that came back is another, equal original.
+  no_survivor_is_missed = every at, fate in @fates {
+    every index, record in returned {
+      if fate is not :intact(_) and record == originals[at] { @fates.has(:intact(index)) }
+    }
+  }
+
+  the_rest_are_invented = every index: Size {
+    @invented.has(index)
+      == (index < returned.size and not any fate in @fates { fate.stands_for(index) })
+  }
+
+  fates_are_true
+    and no_survivor_is_missed
+    and share_no_record(@fates)
+    and the_rest_are_invented
+    and @fates.count(fate => fate is not :lost) + @invented.size == returned.size
+}
+
+spec fn Fate.stands_for(self, index: Int) -> Bool {
+  match self {
+    :intact(own) | :altered(own) => own == index
+    :lost => false
+  }
+}
+
+spec fn share_no_record(fates: [Fate]) -> Bool {
+  every at, fate in fates {
+    every other in 0..fates.size {
+      if fate is :intact(index) | :altered(index) and other != at {
+        not fates[other].stands_for(index)
+      }
+    }
+  }
+}
+
+// The pairs are of equal records, and are in order on both sides.
+spec fn are_anchors<R: Equal>(pairs: [Pair], originals: [R], returned: [R]) -> Bool {
+  every at, pair in pairs {
+    pair.original < originals.size
+      and pair.returned < returned.size
+      and originals[pair.original] == returned[pair.returned]
+      and every earlier in 0..at {
+        pairs[earlier].original < pair.original and pairs[earlier].returned < pair.returned
+      }
+  }
+}
+
+// `is_paired` marks just the returned records that the fates name, and none is named twice.
+spec fn is_pairing(fates: [Fate], is_paired: [Bool]) -> Bool {
+  share_no_record(fates)
+    and fates.count(fate => fate is not :lost) == is_paired.count(paired => paired)
+    and every fate in fates {
+      if fate is :intact(index) | :altered(index) { index < is_paired.size and is_paired[index] }
+    }
+    and every index, paired in is_paired {
+      if paired {
+        any fate in fates { fate.stands_for(index) }
+      }
+    }
+}
+
+spec fn only_equals_are_paired<R: Equal>(fates: [Fate], originals: [R], returned: [R]) -> Bool {
+  fates.size == originals.size and every at, fate in fates {
+    fate is :lost
+      or (fate is :intact(index) and index < returned.size and returned[index] == originals[at])
+  }
+}
+
+// `waiting` has the unpaired records from `start` on, under their values, with the first ones last.
+spec fn are_waiting<R: Key + Owned>(
+  waiting: Map<R, List<Size>>,
+  returned: [R],
+  is_paired: [Bool],
+  start: Int,
+) -> Bool {
+  is_paired.size == returned.size
+    and 0 <= start
+    and every record, indexes in waiting {
+      every at, index in indexes {
+        start <= index < returned.size
+          and not is_paired[index]
+          and returned[index] == record
+          and every earlier in 0..at { indexes[earlier] > index }
+      }
+    }
+    and every index in start..returned.size {
+      is_paired[index] or (waiting.get(returned[index]) is some(indexes) and indexes.has(index))
+    }
+}
+
+// Each fate is as it was, or has gone from lost to altered, with a record that was unpaired.
+spec fn only_adds_altered(
+  before: [Fate],
+  after: [Fate],
+  was_paired: [Bool],
+  is_paired: [Bool],
+) -> Bool {
+  before.size == after.size
+    and was_paired.size == is_paired.size
+    and every index, paired in was_paired {
+      if paired { is_paired[index] }
+    }
+    and every at, fate in after {
+      fate == before[at]
+        or (before[at] is :lost
+          and fate is :altered(index)
+          and index < was_paired.size
+          and not was_paired[index])
+    }
 }
