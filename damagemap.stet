@@ -7,7 +7,7 @@ import tasks { Limits }
 import ./src/alignment
 import ./src/damage as damages
 import ./src/map as maps
-import ./src/outcome
+import ./src/outcome { describes }
 import ./src/plan as plans { planned_damage }
 import ./src/problem
 import ./src/reading as readings { hides_wrong_record }
@@ -63,6 +63,30 @@ pub fn survey<R: Key + Copy + Owned, E: Copy>(
     every damage in result.excluded { not damage.changes(sample.encoding) }
   }
 
+  // The trials and the excluded damage together are the whole plan.
+  claim if succeeds {
+    planned = planned_damage(plan, sample.encoding.size)
+    result.trials.map(trial => trial.damage)
+        == planned.filter(damage => damage.changes(sample.encoding))
+      and result.excluded == planned.filter(damage => not damage.changes(sample.encoding))
+  }
+
+  // The reader is called for the undamaged encoding, and then once for each trial.
+  claim if succeeds { call_isolated.calls.size == result.trials.size + 1 }
+  claim if succeeds {
+    every trial in result.trials {
+      any call_isolated<R>(_, bytes, _) returned call {
+        bytes == trial.damage.applied_to(sample.encoding) and call.bears_out(trial, sample.records)
+      }
+    }
+  }
+
+  claim if succeeds {
+    result.size == sample.encoding.size
+      and result.record_count == sample.records.size
+      and result.has_spans == (sample.spans is not none)
+  }
+
   if plan.span is some(span) { check_inside(span.end, sample.encoding) }
   check_sample(sample, reader, limits)
 
@@ -92,6 +116,18 @@ pub fn examine<R: Key + Copy + Owned, E: Copy>(
   limits: Limits = Limits {},
 ) -> Examination<R>? fails E | Problem uses tasks {
   claim before call_isolated(limits: given) { given == limits }
+
+  claim if succeeds { (result is not none) == damage.changes(sample.encoding) }
+  claim if succeeds and result is some(found) {
+    found.trial.damage == damage and found.is_fair(sample.records)
+  }
+
+  // The reader's last call was on the damaged bytes, and is the one that's shown.
+  claim if succeeds and result is some(found) {
+    last call_isolated<R>(_, bytes, _) returned call
+      and bytes == damage.applied_to(sample.encoding)
+      and call.is_shown_by(found)
+  }
 
   check_inside(damage.size_needed(), sample.encoding)
   check_sample(sample, reader, limits)
@@ -155,6 +191,25 @@ fn check_inside(end: Int, encoding: [u8]) fails Problem {
 }
 
 type Call<R: Owned> = returned(Reading<R>) | crashed(reason: Text)
+
+// The examination has the reading that this call returned, or else says that it crashed.
+spec fn Call.is_shown_by(self, found: Examination<R>) -> Bool {
+  match self {
+    :returned(reading) => identical(found.reading, reading) and found.trial.outcome is not :crashed
+    :crashed(_) => found.trial.outcome is :crashed
+  }
+}
+
+// The trial's outcome and counts are the ones that this call of the reader deserves.
+spec fn Call.bears_out<R: Equal + Owned>(self, trial: Trial, originals: [R]) -> Bool {
+  match self {
+    :returned(reading) => describes(trial.outcome, originals, reading, trial.extra_loss)
+      and any aligned: Alignment {
+        aligned.is_faithful(originals, reading.records) and trial.counts.are_of(aligned)
+      }
+    :crashed(_) => trial.outcome is :crashed and trial.counts.lost == originals.size
+  }
+}
 
 fn call_reader<R: Copy + Owned, E: Copy>(
   reader: concurrent fn([u8]) -> Reading<R> fails E,

@@ -104,7 +104,7 @@ fn spliced(bytes: [u8], span: Span, replacement: [u8]) -> List<u8> {
 pub spec fn Damage.changes(self, bytes: [u8]) -> Bool { @applied_to(bytes) != bytes }
 
 // What `apply` returns. Damage that doesn't fit the bytes leaves them alone.
-spec fn Damage.applied_to(self, bytes: [u8]) -> [u8] {
+pub spec fn Damage.applied_to(self, bytes: [u8]) -> [u8] {
   match self {
     :flip_bit(offset, bit) if offset < bytes.size => {
       bytes[..offset] + [bytes[offset] ^ (u8(1) << bit)] + bytes[offset + 1..]

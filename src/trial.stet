@@ -2,7 +2,7 @@
 
 import ./alignment { Alignment, Counts, align }
 import ./damage { Damage }
-import ./outcome { Outcome, classify }
+import ./outcome { Outcome, classify, describes }
 import ./reading { Reading, hides_wrong_record }
 import ./sample { Sample, count_extra_loss }
 
@@ -23,6 +23,7 @@ pub fn judge<R: Key + Copy + Owned>(
   }
 
   claim identical(result.reading, old reading)
+  claim result.is_fair(sample.records) and result.trial.outcome is not :crashed
 
   alignment = align(sample.records, reading.records)
   extra_loss = count_extra_loss(sample, damage, alignment.fates)
@@ -37,7 +38,23 @@ pub fn judge_crash<R: Key + Copy + Owned>(
   damage: Damage,
   reason: Str,
 ) -> Examination<R> {
+  claim result.trial.damage == damage and result.is_fair(sample.records)
+  claim result.trial.outcome is :crashed and result.trial.counts.lost == sample.records.size
+
   var examination = judge(sample, damage, Reading<R>.refused(reason))
   examination.trial.outcome = :crashed
   examination
+}
+
+// The trial's counts and outcome are the ones that its reading calls for.
+pub spec fn Examination.is_fair<R: Equal + Owned>(self, originals: [R]) -> Bool {
+  outcome_fits = if @trial.outcome is :crashed {
+    @reading.records.size == 0
+  } else {
+    describes(@trial.outcome, originals, @reading, @trial.extra_loss)
+  }
+
+  outcome_fits
+    and @alignment.is_faithful(originals, @reading.records)
+    and @trial.counts.are_of(@alignment)
 }
