@@ -41,3 +41,66 @@ test "nothing outside the span is tested" {
     expect span.start <= damage.site().start < damage.site().end <= span.end
   }
 }
+
+// Walks the span a byte at a time, and takes each block that's far enough from the last one taken.
+fn plain_plan(plan: Plan, span: Span) -> List<Damage> {
+  bytes = plain_blocks(span, 1, plan.stride)
+  blocks = plain_blocks(span, plan.block_size, plan.stride)
+  every_block = plain_blocks(span, plan.block_size, 1)
+
+  var planned = List<Damage>()
+  if plan.kinds.has(:flip_bit) {
+    for byte in bytes {
+      for bit in 0..=7 { planned.push(:flip_bit(byte.start, bit)) }
+    }
+  }
+
+  if plan.kinds.has(:zero_block) { planned += blocks.map(block => Damage.zero_block(block)) }
+  if plan.kinds.has(:repeat_block) { planned += blocks.map(block => Damage.repeat_block(block)) }
+  if plan.kinds.has(:swap_blocks) {
+    for block in blocks {
+      next = every_block.first_where(other => other.start == block.end) else continue
+      planned.push(:swap_blocks(block, next.end - next.start))
+    }
+  }
+
+  if plan.kinds.has(:cut_tail) { planned += bytes.map(byte => Damage.cut_tail(byte.start)) }
+  planned
+}
+
+fn plain_blocks(span: Span, size: Positive, stride: Positive) -> List<Span> {
+  var blocks = List<Span>()
+  for start in span.start..span.end {
+    if (start - span.start) % size != 0 { continue }
+    if blocks.last() is some(previous) and start - previous.start < stride { continue }
+    blocks.push(Span { start, end: min(start + size, span.end) })
+  }
+
+  blocks
+}
+
+test "every small plan lists what a plain walk of its span does" {
+  span = Span { start: each(0..=2), end: each(2..=11) }
+  for block_size in 1..=5 {
+    for stride in 1..=7 {
+      plan = Plan { span, block_size, stride }
+      expect planned_damage(plan, 12) == plain_plan(plan, span)
+    }
+  }
+}
+
+test "a plan has just its own kinds, in a fixed order" (kinds: List<Kind>) {
+  plan = Plan { kinds, block_size: 2 }
+  expect planned_damage(plan, 5) == plain_plan(plan, Span { start: 0, end: 5 })
+}
+
+test "damage is of the kind that it was planned as" {
+  kind = each(Kind.all)
+  planned = planned_damage(Plan { kinds: [kind], block_size: 1 }, 2)
+  expect not planned.is_empty() and planned.all(damage => damage.kind() == kind)
+}
+
+test "by default, every kind is tried on every byte, in blocks of 16" {
+  stated = Plan { kinds: copy Kind.all, block_size: 16, span: none, stride: 1 }
+  expect planned_damage(Plan {}, 40) == plain_plan(stated, Span { start: 0, end: 40 })
+}
