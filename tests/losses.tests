@@ -1,0 +1,115 @@
+// Checks what the proofs leave open about a loss: whether it's extra, and whether a record that
+// didn't come back is called altered or lost.
+
+import damagemap { Damage, Examination, Plan, Reading, Sample, Span, examine, survey }
+
+// With so few values, equal records are common.
+type Record = u8 where it <= 3
+type Records = List<Record> where it.size <= 6
+type Offset = Int where 0 <= it <= 6
+
+// A record and its bytes, which may be empty or overlap another's.
+data Stored { record: Record, from: Offset, to: Offset }
+
+fn Stored.span(self) -> Span { Span { start: min(@from, @to), end: max(@from, @to) } }
+
+// Any damage changes these.
+const encoding: List<u8> = [1, 2, 3, 4, 5, 6]
+
+// Reads the undamaged encoding properly, and gives `returned` and an error for any other.
+fn read_scripted(bytes: [u8], originals: [u8], returned: [u8]) -> Reading<u8> {
+  if bytes == encoding { return Reading.of(copy originals) }
+  var reading = Reading<u8>.of(copy returned)
+  reading.add_error("damaged")
+  reading
+}
+
+fn touches(damage: Damage, byte: Int) -> Bool {
+  match damage {
+    :flip_bit(offset, _) => byte == offset
+    :zero_block(block) | :repeat_block(block) => block.start <= byte < block.end
+    :swap_blocks(first, next_size) => first.start <= byte < first.end + next_size
+    :cut_tail(offset) => byte >= offset
+  }
+}
+
+// Crosses each returned record off the wanted ones, and counts those that are left.
+fn count_missing(wanted: [u8], returned: [u8]) -> Size {
+  var left = copy wanted
+  for record in returned {
+    if left.find(record) is some(at) { left.remove(at) }
+  }
+
+  left.size
+}
+
+type Layout = List<Stored> where it.size <= 6
+
+test "a loss is extra if a record that wasn't touched didn't come back" (
+  layout: Layout,
+  returned: Records,
+) {
+  records = layout.map(stored => u8(stored.record))
+  damaged = returned.map(record => u8(record))
+  sample = Sample { encoding, records, spans: layout.map(stored => stored.span()) }
+  map = survey(sample, bytes => read_scripted(bytes, records, damaged), Plan { block_size: 2 })
+  expect map.trials.size == 62
+  for trial in map.trials {
+    untouched = layout.filter(stored => every byte in stored.span().start..stored.span().end {
+      not touches(trial.damage, byte)
+    })
+
+    expect trial.counts.loss() == count_missing(records, damaged)
+    expect trial.extra_loss == count_missing(untouched.map(stored => u8(stored.record)), damaged)
+  }
+}
+
+fn examined(originals: [u8], returned: [u8]) -> Examination<u8> {
+  sample = Sample<u8> { encoding, records: originals }
+  examine(sample, bytes => read_scripted(bytes, originals, returned), :cut_tail(0))
+    else panic("a cut changes the bytes")
+}
+
+test "without spans, all but one of the missing records are extra" (
+  originals: Records,
+  returned: Records,
+) {
+  records = originals.map(record => u8(record))
+  damaged = returned.map(record => u8(record))
+  expect examined(records, damaged).trial.extra_loss == max(count_missing(records, damaged) - 1, 0)
+}
+
+type Few = Int where 0 <= it <= 3
+
+// Some originals that are missing, and some wrong records in their place. A good record follows.
+data Gap { missing: Few, wrong: Few }
+type Gaps = List<Gap> where it.size <= 5
+
+test "in each gap, wrong records stand for the first missing originals" (
+  gaps: Gaps,
+  ends_in_gap: Bool,
+) {
+  var originals = List<u8>(), returned = List<u8>(), expected = ""
+  for index, gap in gaps {
+    for _ in 0..gap.missing { originals.push(u8(originals.size)) }
+    for _ in 0..gap.wrong { returned.push(u8(100 + returned.size)) }
+    expected += "~".repeat(min(gap.missing, gap.wrong))
+      + "-".repeat(max(gap.missing - gap.wrong, 0))
+    if ends_in_gap and index == gaps.size - 1 { break }
+
+    returned.push(u8(originals.size))
+    originals.push(u8(originals.size))
+    expected += "="
+  }
+
+  found = examined(originals, returned)
+  marks = found.alignment.fates.map(fate => match fate {
+    :intact(_) => "="
+    :altered(_) => "~"
+    :lost => "-"
+  })
+
+  expect marks.join("") == expected
+  expect found.trial.counts.invented == gaps.sum(gap => max(gap.wrong - gap.missing, 0))
+  expect found.trial.counts.moved == 0
+}
