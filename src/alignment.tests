@@ -43,6 +43,13 @@ test "a large, scattered loss among look-alikes is only a loss" {
     == Counts { intact: 3000, altered: 0, lost: 3000, invented: 0, moved: 0 }
 }
 
+test "a diff that's too long to be the shortest still finds every record that came back" {
+  originals =
+    List.filled_by(6000, index => if index % 5 == 0 { index } else { index * index / 7 % 3 })
+  returned = List.filled_by(3000, index => if index % 3 == 0 { -1 } else { originals[index * 2] })
+  expect align(originals, returned).counts().intact == 2000
+}
+
 // With so few values, equal records are common.
 type Record = u8 where it <= 3
 
