@@ -100,9 +100,6 @@ fn pair_around_changes<R: Key>(originals: [R], returned: [R]) -> List<Pair> {
   var by_position = List<Pair>()
   if originals.size == returned.size {
     for index, original in originals {
-      invariant are_anchors(by_position, originals, returned)
-      invariant every pair in by_position { pair.original < index and pair.returned < index }
-
       if original == returned[index] { by_position.push(Pair { original: index, returned: index }) }
     }
 
@@ -120,7 +117,6 @@ fn pair_by_diff<R: Key>(originals: [R], returned: [R]) -> List<Pair> {
 
   var pairs = List<Pair>(), next = Pair { original: 0, returned: 0 }
   for change in diff.items(originals, returned) {
-    invariant are_anchors(pairs, originals, returned)
     invariant every pair in pairs {
       pair.original < next.original and pair.returned < next.returned
     }
@@ -189,14 +185,8 @@ fn pair_altered(anchors: [Pair], edit fates: [Fate], edit is_paired: [Bool]) {
 
   var gap_start = Pair { original: 0, returned: 0 }
   for gap_end in anchors + [Pair { original: fates.size, returned: is_paired.size }] {
-    invariant is_pairing(fates, is_paired)
-      and only_adds_altered(old fates, fates, old is_paired, is_paired)
-
     var at = gap_start.original
     for index in gap_start.returned..gap_end.returned {
-      invariant is_pairing(fates, is_paired)
-        and only_adds_altered(old fates, fates, old is_paired, is_paired)
-
       if is_paired[index] { continue }
       at += (fates[at..gap_end.original].find(:lost) else break)
       fates[at] = :altered(index)

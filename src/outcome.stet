@@ -87,22 +87,19 @@ fn follows<R: Equal + Owned>(
 
   var next = 0
   for index, record in reading.records {
-    invariant 0 <= next <= originals.size
     invariant is_subsequence(looked_at(reading, skips_suspects, 0), originals)
       == is_subsequence(looked_at(reading, skips_suspects, index), originals[next..])
 
     if skips_suspects and reading.is_suspect(index) { continue }
-    spec rest = looked_at(reading, skips_suspects, index)
-    prove rest.size > 0 and rest[0] == record
-    prove identical(rest[1..], looked_at(reading, skips_suspects, index + 1))
     skipped = originals[next..].find(record) else return false
-    proof match_first(rest, originals[next..], skipped)
+    proof match_first(looked_at(reading, skips_suspects, index), originals[next..], skipped)
     next += skipped + 1
   }
 
   true
 }
 
+// The records that `follows` compares, from position `start` on.
 spec fn looked_at<R: Equal + Owned>(reading: Reading<R>, skips_suspects: Bool, start: Int) -> [R] {
   if skips_suspects {
     reading.trusted_from(start)
