@@ -29,3 +29,4 @@
 - Of trials with equal losses, the first is the worst.
 - A survey or an examination that's canceled fails with `:interrupted`, whether its reader then returns,
   fails or panics. There's no partial map.
+- A reader that calls `runtime.abort_task` with `:transient` interrupts the survey too. That's no crash.

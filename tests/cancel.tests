@@ -1,6 +1,7 @@
 // Work that's canceled says nothing about the damage, however the reader takes it.
 
 import damagemap { Plan, Problem, Reading, examine, survey }
+import runtime
 import sim
 import tasks
 import ./formats { raw, read_raw }
@@ -49,4 +50,12 @@ test "a survey that's canceled before it starts doesn't blame the reader" {
     _ = tasks.sleep(1h)
     survey(raw("abc"), read_raw)
   }) fails Problem.interrupted
+}
+
+test "a reader whose task is aborted for a passing reason hasn't crashed" {
+  sim.allow_panics(1)
+  expect survey(raw("ab"), bytes => {
+    if bytes.size == 1 { runtime.abort_task(:transient("busy")) }
+    read_raw(bytes)
+  }, cuts) fails Problem.interrupted
 }
