@@ -122,6 +122,12 @@ pub fn examine<R: Key + Copy + Owned, E: Copy>(
     found.trial.damage == damage and found.is_fair(sample.records)
   }
 
+  claim if succeeds
+      and result is some(found)
+      and hides_wrong_record(found.reading, sample.records) {
+    found.trial.outcome is :silent_corruption
+  }
+
   // The reader's last call was on the damaged bytes, and is the one that's shown.
   claim if succeeds and result is some(found) {
     last call_isolated<R>(_, bytes, _) returned call
@@ -204,6 +210,7 @@ spec fn Call.is_shown_by(self, found: Examination<R>) -> Bool {
 spec fn Call.bears_out<R: Equal + Owned>(self, trial: Trial, originals: [R]) -> Bool {
   match self {
     :returned(reading) => describes(trial.outcome, originals, reading, trial.extra_loss)
+      and (trial.outcome is :silent_corruption or not hides_wrong_record(reading, originals))
       and any aligned: Alignment {
         aligned.is_faithful(originals, reading.records) and trial.counts.are_of(aligned)
       }

@@ -39,11 +39,6 @@ data Pair { original: Size, returned: Size }
 // a missing original's place is that record, altered.
 pub fn align<R: Key + Copy + Owned>(originals: [R], returned: [R]) -> Alignment {
   claim result.is_faithful(originals, returned)
-  claim if is_subsequence(returned, originals) {
-    result.invented.is_empty()
-      and result.moved.is_empty()
-      and every fate in result.fates { fate is not :altered(_) }
-  }
 
   var fates = List.filled(originals.size, Fate.lost), is_paired = List.filled(returned.size, false)
   anchors = pair_as_subsequence(originals, returned) else pair_around_changes(originals, returned)
@@ -244,7 +239,15 @@ pub spec fn Alignment.is_faithful<R: Equal>(self, originals: [R], returned: [R])
       == (index < returned.size and not any fate in @fates { fate.stands_for(index) })
   }
 
+  // True records that came back in order are never made to look wrong.
+  loss_is_only_loss = if is_subsequence(returned, originals) {
+    @invented.size == 0 and @moved.size == 0 and every fate in @fates { fate is not :altered(_) }
+  } else {
+    true
+  }
+
   fates_are_true
+    and loss_is_only_loss
     and no_survivor_is_missed
     and share_no_record(@fates)
     and the_rest_are_invented

@@ -34,6 +34,28 @@ test "three copies recover from any flipped bit" {
   expect survey(sample, read_by_vote, flips).count(:recovered) == 24
 }
 
+type Warning = about_it | about_all | about_another | unrelated
+
+test "only a warning that covers a wrong record keeps it from being silent corruption" {
+  warning = each(Warning.all)
+  map = survey(raw("a"), bytes => {
+    if bytes == "a" { return read_raw(bytes) }
+    var reading = Reading<u8>()
+    if warning is :about_it { reading.add_suspect(bytes[0], "bad") } else { reading.add(bytes[0]) }
+    match warning {
+      :about_it => {}
+      :about_all => reading.suspect_all("bad")
+      :about_another => reading.add_suspect('a', "bad")
+      :unrelated => reading.add_error("bad")
+    }
+
+    reading
+  }, flips)
+
+  is_covered = warning is :about_it | :about_all
+  expect map.count(if is_covered { :flagged_corruption } else { :silent_corruption }) == 8
+}
+
 test "a check on each record misses whole records that are repeated, swapped or cut" {
   map = survey(checked("abc"), read_skipping, Plan { block_size: 2 })
   repeats = map.trials_of(:repeat_block).map(trial => (trial.outcome, trial.counts.invented))
