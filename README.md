@@ -127,20 +127,43 @@ Records are compared by value. So if damage turns one record into an exact copy 
 also loses, that can look like a plain loss. Distinct records make the best sample.
 
 ## What's proved
-These hold for calls that return. Generic code is proved for Int and Text records, and `survey` for
-the readers in this package. For your own types and readers, it's the same code but not a checked proof.
+**Of every trial that `survey` or `examine` returns:**
+- It's judged by what the reader returned for that trial's damaged bytes. It's `:crashed` just if that
+  call was reported as a crash, and then every record is lost.
+- Otherwise it's silent corruption exactly when the records that were returned as good aren't the
+  originals in order, with perhaps some left out. So a changed or invented record always makes it so.
+  `add_suspect` covers just its own record, `suspect_all` covers all, and `add_error` covers none.
+- A reader that returns only true records, in order, is never accused of corruption, and none of its
+  records is counted as altered, invented or moved.
+- The other outcomes mean what the table above says, given the trial's count of extra losses.
+- Each original is counted once. An intact one came back equal, and an altered one has a different
+  record in its stead. Each returned record stands for one original, or else is invented. An original
+  is only altered or lost if every equal record that came back stands for another, intact one.
+- Its damage changed the bytes. The rest of the damage that was listed for the plan is `excluded`, and
+  wouldn't have changed them.
 
-- If the reader returns a record that equals none of the originals, and hasn't warned about it, the
-  trial is silent corruption. `add_error` never counts as such a warning.
-- In every trial, the intact, altered and lost records add up to the number of originals.
-- Every trial changed the bytes, and no excluded damage would have.
-- The regions made from a list of trials cover each byte once. A byte is untested exactly when none of
-  those trials tested it, and its region never shows a better outcome or a smaller loss than one that did.
+**Of a map:**
+- `regions()` and `regions_of(kind)` cover each byte once. A byte is untested exactly when no trial (of
+  that kind) tested it. Otherwise its region shows the worst outcome of those that did, in the order
+  above, and a loss that's no smaller than any of theirs.
 - `worst_loss` is a real trial of that kind, and no trial of that kind lost more.
+- `count` is 0 just if no trial had that outcome, and `trials_at` has just the trials that tested the byte.
+- The summary's cells for a kind have its worst loss and its worst outcome. Printing them is only tested.
 
-**Only tested:** that repeated and reordered records are found and true ones are never called corrupt
-(against brute force, on short readings); the other outcomes; which record gets which fate; extra
-losses; which records a warning covers; that a survey tries all that its plan calls for; sorting
-trials by kind; that a region is no worse than its trials; crashes; and the report.
+**Where the proofs stop.** They're about calls that return, and don't say that a survey succeeds. They
+start from the result of one private function, `call_isolated`, which runs the reader in a task of its
+own. It's proved to be given your limits, and what it does with them is only tested. Generic code is
+proved for Text records, or else for Int (some of `Reading`, and the claims about calls of the reader),
+and for the readers in this package. For your own types and readers, it's the same code but not a
+checked proof.
 
-**Checked at run time:** the sample and the ranges that you pass, and the package's own indexes.
+**Only tested:**
+- Against plain models: which damage a plan lists, and of which kind; how many losses are extra; whether
+  a missing record is called altered or lost; that a region is as long as it can be, and shows no larger
+  a loss than its trials; and the printed report.
+- By examples: that the reader's results and warnings get out of its task; that a panic, or going over
+  the CPU or memory limit, is a crash; that canceled work is `:interrupted`; which records are moved;
+  that good samples are accepted and bad ones refused; and that the ranking is the one on this page.
+
+**Checked at run time:** the sample and the ranges that you pass, the package's own indexes, and that
+the pairs which the `diff` library proposes are of equal records, in order.
