@@ -56,6 +56,27 @@ test "only a warning that covers a wrong record keeps it from being silent corru
   expect map.count(if is_covered { :flagged_corruption } else { :silent_corruption }) == 8
 }
 
+// Records should rise. Of two that don't, this warns about the first.
+fn read_rising(bytes: [u8]) -> Reading<u8> {
+  var reading = Reading<u8>()
+  for at, record in bytes {
+    if bytes.get(at + 1) is some(next) and next <= record {
+      reading.add_suspect(record, "doesn't rise")
+    } else {
+      reading.add(record)
+    }
+  }
+
+  reading
+}
+
+test "a warning about a true record doesn't cover a neighbor that was changed to equal it" {
+  // This flip turns 4, 5, 9 into 4, 4, 9.
+  trial = survey(raw([4, 5, 9]), read_rising, flips).trials_at(1)[0]
+  expect trial.damage == :flip_bit(1, 0) and trial.counts.altered == 1
+  expect trial.outcome == :silent_corruption
+}
+
 test "a check on each record misses whole records that are repeated, swapped or cut" {
   map = survey(checked("abc"), read_skipping, Plan { block_size: 2 })
   repeats = map.trials_of(:repeat_block).map(trial => (trial.outcome, trial.counts.invented))
