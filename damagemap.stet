@@ -128,6 +128,10 @@ pub fn examine<R: Key + Copy + Owned, E: Copy>(
     found.trial.outcome is :silent_corruption
   }
 
+  claim if succeeds and result is some(found) and found.shows_silent_change() {
+    found.trial.outcome is :silent_corruption
+  }
+
   // The reader's last call was on the damaged bytes, and is the one that's shown.
   claim if succeeds and result is some(found) {
     last call_isolated<R>(_, bytes, _) returned call

@@ -22,6 +22,7 @@ pub fn judge<R: Key + Copy + Owned>(
     result.trial.outcome is :silent_corruption
   }
 
+  claim if result.shows_silent_change() { result.trial.outcome is :silent_corruption }
   claim identical(result.reading, old reading)
   claim result.is_fair(sample.records) and result.trial.outcome is not :crashed
 
@@ -44,6 +45,11 @@ pub fn judge_crash<R: Key + Copy + Owned>(
   var examination = judge(sample, damage, Reading<R>.refused(reason))
   examination.trial.outcome = :crashed
   examination
+}
+
+// An original is altered in its own place, and the reader didn't warn about that record.
+pub spec fn Examination.shows_silent_change(self) -> Bool {
+  any at, fate in @alignment.fates { fate == :altered(at) and not @reading.is_suspect(at) }
 }
 
 // The trial's counts and outcome are the ones that its reading calls for.

@@ -1,0 +1,74 @@
+// Builds readings whose wrong records are known, and checks which of them a warning excuses.
+
+import damagemap { Outcome, Reading, Sample, examine }
+
+// With so few values, equal records are common.
+type Record = u8 where it <= 2
+type Records = List<Record> where it.size <= 5
+
+// A record that came back, and whether the reader warned about it.
+data Returned { record: Record, is_suspect: Bool }
+type Returns = List<Returned> where it.size <= 4
+
+fn outcome_of(originals: [Record], returned: [Returned]) -> Outcome {
+  sample = Sample<Record> { encoding: [1], records: originals }
+  found = examine(sample, bytes => {
+    if bytes == sample.encoding { return Reading.of(copy originals) }
+    var reading = Reading<Record>()
+    for one in returned {
+      if one.is_suspect { reading.add_suspect(one.record, "bad") } else { reading.add(one.record) }
+    }
+
+    reading
+  }, :cut_tail(0)) else panic("a cut changes the bytes")
+
+  found.trial.outcome
+}
+
+test "one changed record is silent corruption unless it has a warning of its own" (
+  before: Returns,
+  original: Record,
+  changed: Returned,
+  after: Returns,
+) {
+  if changed.record == original { return }
+  originals = before.map(one => one.record) + [original] + after.map(one => one.record)
+  expect outcome_of(originals, before + [changed] + after)
+    == if changed.is_suspect { :flagged_corruption } else { :silent_corruption }
+}
+
+fn marked(records: [Record], is_suspect: Bool) -> List<Returned> {
+  records.map(record => Returned { record, is_suspect })
+}
+
+test "a reader that warns about all that it makes of a damaged stretch is never silent" (
+  before: Records,
+  damaged: Records,
+  garbage: Records,
+  after: Records,
+) {
+  returned = marked(before, false) + marked(garbage, true) + marked(after, false)
+  expect outcome_of(before + damaged + after, returned) != :silent_corruption
+}
+
+// Every list of `size` records.
+fn all_lists(size: Size) -> List<List<Record>> {
+  List.filled_by(
+    3.pow(size),
+    digits => List.filled_by(size, at => Record(u8(digits / 3.pow(at) % 3))),
+  )
+}
+
+test "a reader that warns wherever a record differs from the original is never silent" {
+  size = each(3..=5)
+  for originals in all_lists(4) {
+    for records in all_lists(size) {
+      returned = List.filled_by(size, at => Returned {
+        record: records[at],
+        is_suspect: originals.get(at) != records[at],
+      })
+
+      expect outcome_of(originals, returned) != :silent_corruption
+    }
+  }
+}
