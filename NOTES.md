@@ -26,6 +26,7 @@
 - A record that comes back unchanged but out of order is counted as intact, and also as moved.
 - A wrong record in a missing original's place makes that original altered. Any other is invented.
   If several originals are missing there, the first ones are taken to be altered.
+- If a record is changed in its own place to equal another, a warning about that other doesn't cover it.
 - Of trials with equal losses, the first is the worst.
 - A survey or an examination that's canceled fails with `:interrupted`, whether its reader then returns,
   fails or panics. There's no partial map.

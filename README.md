@@ -131,7 +131,8 @@ also loses, that can look like a plain loss. Distinct records make the best samp
 - It's judged by what the reader returned for that trial's damaged bytes. It's `:crashed` just if that
   call was reported as a crash, and then every record is lost.
 - Otherwise it's silent corruption exactly when the records that were returned as good aren't the
-  originals in order, with perhaps some left out. So a changed or invented record always makes it so.
+  originals in order, with perhaps some left out, or when one of them is counted as altering the
+  original at its own index. So a good record that equals no original always makes it so.
   `add_suspect` covers just its own record, `suspect_all` covers all, and `add_error` covers none.
 - A reader that returns only true records, in order, is never accused of corruption, and none of its
   records is counted as altered, invented or moved.

@@ -7,7 +7,7 @@ import tasks { Limits }
 import ./src/alignment
 import ./src/damage as damages
 import ./src/map as maps
-import ./src/outcome { describes }
+import ./src/outcome { describes, hides_change }
 import ./src/plan as plans { planned_damage }
 import ./src/problem
 import ./src/reading as readings { hides_wrong_record }
@@ -128,7 +128,9 @@ pub fn examine<R: Key + Copy + Owned, E: Copy>(
     found.trial.outcome is :silent_corruption
   }
 
-  claim if succeeds and result is some(found) and found.shows_silent_change() {
+  claim if succeeds
+      and result is some(found)
+      and hides_change(found.reading, found.alignment.fates) {
     found.trial.outcome is :silent_corruption
   }
 
@@ -213,10 +215,12 @@ spec fn Call.is_shown_by(self, found: Examination<R>) -> Bool {
 // The trial's outcome and counts are the ones that this call of the reader deserves.
 spec fn Call.bears_out<R: Equal + Owned>(self, trial: Trial, originals: [R]) -> Bool {
   match self {
-    :returned(reading) => describes(trial.outcome, originals, reading, trial.extra_loss)
-      and (trial.outcome is :silent_corruption or not hides_wrong_record(reading, originals))
+    :returned(reading) => (trial.outcome is :silent_corruption
+        or not hides_wrong_record(reading, originals))
       and any aligned: Alignment {
-        aligned.is_faithful(originals, reading.records) and trial.counts.are_of(aligned)
+        aligned.is_faithful(originals, reading.records)
+          and trial.counts.are_of(aligned)
+          and describes(trial.outcome, originals, reading, aligned.fates, trial.extra_loss)
       }
     :crashed(_) => trial.outcome is :crashed and trial.counts.lost == originals.size
   }

@@ -1,5 +1,6 @@
 // Classifies what a reader did with damaged bytes.
 
+import ./alignment { Fate }
 import ./order { is_subsequence, match_first, nothing_left_out }
 import ./reading { Reading, hides_wrong_record, trusted_are_true }
 
@@ -44,10 +45,13 @@ pub spec fn Outcome.rank(self) -> Int {
   }
 }
 
-// This looks at the records themselves, so that no guess in an alignment can hide a corruption.
+// This looks at the records themselves, so that no guess in an alignment can hide a corruption. The
+// `fates` only add one case: a record that was changed to equal another, where that one has the
+// warning.
 pub fn classify<R: Equal + Owned>(
   originals: [R],
   reading: Reading<R>,
+  fates: [Fate],
   extra_loss: Size,
 ) -> Outcome {
   claim if hides_wrong_record(reading, originals) { result is :silent_corruption }
@@ -56,7 +60,7 @@ pub fn classify<R: Equal + Owned>(
   }
 
   claim every outcome: Outcome {
-    describes(outcome, originals, reading, extra_loss) == (outcome == result)
+    describes(outcome, originals, reading, fates, extra_loss) == (outcome == result)
   }
 
   proof trusted_are_true(reading, 0, originals)
@@ -64,7 +68,14 @@ pub fn classify<R: Equal + Owned>(
   if not follows(originals, reading, skips_suspects: true) { return :silent_corruption }
 
   has_errors = not reading.errors.is_empty()
-  if has_errors and not follows(originals, reading) { return :flagged_corruption }
+  if has_errors and not follows(originals, reading) {
+    // Where records have shifted, an alignment can only guess which of two equal ones is wrong.
+    for at, fate in fates {
+      if fate == :altered(at) and not reading.is_suspect(at) { return :silent_corruption }
+    }
+
+    return :flagged_corruption
+  }
 
   without_wrong_data(has_errors, reading.records.size < originals.size, extra_loss > 0)
 }
@@ -110,11 +121,17 @@ spec fn looked_at<R: Equal + Owned>(reading: Reading<R>, skips_suspects: Bool, s
   }
 }
 
+// An original is altered in its own place, and the reader didn't warn about that record.
+pub spec fn hides_change<R: Owned>(reading: Reading<R>, fates: [Fate]) -> Bool {
+  any at, fate in fates { fate == :altered(at) and not reading.is_suspect(at) }
+}
+
 // What each outcome says about a reader that returned, as in README.md.
 pub spec fn describes<R: Equal + Owned>(
   outcome: Outcome,
   originals: [R],
   reading: Reading<R>,
+  fates: [Fate],
   extra_loss: Int,
 ) -> Bool {
   are_true = is_subsequence(reading.records, originals)
@@ -126,9 +143,9 @@ pub spec fn describes<R: Equal + Owned>(
     :recovered => is_whole and is_reported
     :noticed => are_true and not is_whole and is_reported and extra_loss == 0
     :extra_loss => are_true and not is_whole and is_reported and extra_loss > 0
-    :flagged_corruption => are_trusted_true and not are_true
+    :flagged_corruption => are_trusted_true and not are_true and not hides_change(reading, fates)
     :crashed => false
     :silent_loss => are_true and not is_whole and not is_reported
-    :silent_corruption => not are_trusted_true
+    :silent_corruption => not are_trusted_true or (not are_true and hides_change(reading, fates))
   }
 }

@@ -1,3 +1,5 @@
+import ./alignment { align }
+
 // Each letter is a record, and the originals are "abc". A ? warns about the record after it, a *
 // warns about all of them, and a ! is any other error.
 fn outcome_of(script: Str, extra_loss: Size = 0) -> Outcome {
@@ -12,7 +14,7 @@ fn outcome_of(script: Str, extra_loss: Size = 0) -> Outcome {
     }
   }
 
-  classify("abc".bytes, reading, extra_loss)
+  classify("abc".bytes, reading, align("abc".bytes, reading.records).fates, extra_loss)
 }
 
 expect outcome_of("abc") == :harmless
@@ -25,6 +27,11 @@ expect outcome_of(each("aXc", "abcX", "abbc", "aac", "bac")) == :silent_corrupti
 
 test "an error about something else doesn't excuse a wrong record" {
   expect outcome_of(each("aX!", "!Xc", "?aXc", "?XYc")) == :silent_corruption
+}
+
+test "nor does a warning about the true record that it equals" {
+  expect outcome_of(each("?aac", "b?bc", "?aa")) == :silent_corruption
+  expect outcome_of(each("a?ac", "?bbc", "a?a")) == :flagged_corruption
 }
 
 // Tries every way of leaving records out.
@@ -52,8 +59,14 @@ test "corruption is found in every short reading that has it, and in no other" {
       }
     }
 
-    outcome = classify(originals, reading, 0)
-    expect (outcome is :silent_corruption) == not can_be_picked(trusted, originals)
+    fates = align(originals, reading.records).fates
+    has_silent_change = any at in 0..size {
+      fates.get(at) == :altered(at) and (digits >> (3 * at)) & 4 == 0
+    }
+
+    outcome = classify(originals, reading, fates, 0)
+    expect (outcome is :silent_corruption)
+      == (has_silent_change or not can_be_picked(trusted, originals))
     expect (outcome is :silent_corruption | :flagged_corruption)
       == not can_be_picked(reading.records, originals)
   }

@@ -2,7 +2,7 @@
 
 import ./alignment { Alignment, Counts, align }
 import ./damage { Damage }
-import ./outcome { Outcome, classify, describes }
+import ./outcome { Outcome, classify, describes, hides_change }
 import ./reading { Reading, hides_wrong_record }
 import ./sample { Sample, count_extra_loss }
 
@@ -22,13 +22,16 @@ pub fn judge<R: Key + Copy + Owned>(
     result.trial.outcome is :silent_corruption
   }
 
-  claim if result.shows_silent_change() { result.trial.outcome is :silent_corruption }
+  claim if hides_change(result.reading, result.alignment.fates) {
+    result.trial.outcome is :silent_corruption
+  }
+
   claim identical(result.reading, old reading)
   claim result.is_fair(sample.records) and result.trial.outcome is not :crashed
 
   alignment = align(sample.records, reading.records)
   extra_loss = count_extra_loss(sample, damage, alignment.fates)
-  outcome = classify(sample.records, reading, extra_loss)
+  outcome = classify(sample.records, reading, alignment.fates, extra_loss)
   trial = Trial { damage, outcome, counts: alignment.counts(), extra_loss }
   Examination { trial, reading, alignment }
 }
@@ -47,17 +50,12 @@ pub fn judge_crash<R: Key + Copy + Owned>(
   examination
 }
 
-// An original is altered in its own place, and the reader didn't warn about that record.
-pub spec fn Examination.shows_silent_change(self) -> Bool {
-  any at, fate in @alignment.fates { fate == :altered(at) and not @reading.is_suspect(at) }
-}
-
 // The trial's counts and outcome are the ones that its reading calls for.
 pub spec fn Examination.is_fair<R: Equal + Owned>(self, originals: [R]) -> Bool {
   outcome_fits = if @trial.outcome is :crashed {
     @reading.records.size == 0
   } else {
-    describes(@trial.outcome, originals, @reading, @trial.extra_loss)
+    describes(@trial.outcome, originals, @reading, @alignment.fates, @trial.extra_loss)
   }
 
   outcome_fits
