@@ -13,6 +13,14 @@ test "an examination shows what the reader said, and what became of each record"
   expect found.trial == Trial { damage, outcome: :extra_loss, counts, extra_loss: 1 }
 }
 
+test "a lost record that wasn't hit is extra, even if an equal one that was hit came back" {
+  // This hits a, b and c. The reader gives a and b, and stops, so it's the last a that's lost.
+  damage = Damage.repeat_block(Span { start: 0, end: 5 })
+  found = examine(checked("abca"), read_until_error, damage) else panic("the bytes changed")
+  expect found.reading.records == ['a', 'b']
+  expect found.trial.outcome == :extra_loss and found.trial.extra_loss == 1
+}
+
 test "damage that changes nothing is no trial" {
   block = Span { start: 0, end: 2 }
   expect examine(raw("\0\0a"), read_raw, :zero_block(block)) is none
