@@ -33,6 +33,10 @@ fn touches(damage: Damage, byte: Int) -> Bool {
   }
 }
 
+fn Stored.is_touched_by(self, damage: Damage) -> Bool {
+  any byte in @span().start..@span().end { touches(damage, byte) }
+}
+
 // Crosses each returned record off the wanted ones, and counts those that are left.
 fn count_missing(wanted: [u8], returned: [u8]) -> Size {
   var left = copy wanted
@@ -43,25 +47,56 @@ fn count_missing(wanted: [u8], returned: [u8]) -> Size {
   left.size
 }
 
+// Tries every choice of originals that makes up `returned`, in order, and counts the untouched ones
+// that are left out of the best. Returns none if there's no such choice.
+fn fewest_left_out(originals: [u8], is_touched: [Bool], returned: [u8]) -> Size? {
+  if originals.is_empty() {
+    return if returned.is_empty() { 0 } else { none }
+  }
+
+  var counts = List<Size>()
+  if fewest_left_out(originals[1..], is_touched[1..], returned) is some(count) {
+    counts.push(if is_touched[0] { count } else { count + 1 })
+  }
+
+  if returned.first() == originals[0]
+      and fewest_left_out(originals[1..], is_touched[1..], returned[1..]) is some(count) {
+    counts.push(count)
+  }
+
+  counts.min()
+}
+
+fn check_extra_losses(layout: [Stored], returned: [u8]) {
+  records = layout.map(stored => u8(stored.record))
+  sample = Sample { encoding, records, spans: layout.map(stored => stored.span()) }
+  map = survey(sample, bytes => read_scripted(bytes, records, returned), Plan { block_size: 2 })
+  expect map.trials.size == 62
+  for trial in map.trials {
+    is_touched = layout.map(stored => stored.is_touched_by(trial.damage))
+    untouched = layout.filter(stored => not stored.is_touched_by(trial.damage))
+    by_value = count_missing(untouched.map(stored => u8(stored.record)), returned)
+    expect trial.counts.loss() == count_missing(records, returned)
+    expect trial.extra_loss == (fewest_left_out(records, is_touched, returned) else by_value)
+  }
+}
+
 type Layout = List<Stored> where it.size <= 6
 
 test "a loss is extra if a record that wasn't touched didn't come back" (
   layout: Layout,
   returned: Records,
 ) {
-  records = layout.map(stored => u8(stored.record))
-  damaged = returned.map(record => u8(record))
-  sample = Sample { encoding, records, spans: layout.map(stored => stored.span()) }
-  map = survey(sample, bytes => read_scripted(bytes, records, damaged), Plan { block_size: 2 })
-  expect map.trials.size == 62
-  for trial in map.trials {
-    untouched = layout.filter(stored => every byte in stored.span().start..stored.span().end {
-      not touches(trial.damage, byte)
-    })
+  check_extra_losses(layout, returned.map(record => u8(record)))
+}
 
-    expect trial.counts.loss() == count_missing(records, damaged)
-    expect trial.extra_loss == count_missing(untouched.map(stored => u8(stored.record)), damaged)
+test "where records come back in order, that tells equal ones apart" (layout: Layout, kept: u8) {
+  var returned = List<u8>()
+  for at, stored in layout {
+    if (kept >> at) & 1 == 1 { returned.push(stored.record) }
   }
+
+  check_extra_losses(layout, returned)
 }
 
 fn examined(originals: [u8], returned: [u8]) -> Examination<u8> {
