@@ -27,6 +27,8 @@
 - A wrong record in a missing original's place makes that original altered. Any other is invented.
   If several originals are missing there, the first ones are taken to be altered.
 - If a record is changed in its own place to equal another, a warning about that other doesn't cover it.
+- Of equal records, the lost ones are taken to be those that the damage hit. If only true records come
+  back, in order, that's done just as far as their order allows.
 - Of trials with equal losses, the first is the worst.
 - A survey or an examination that's canceled fails with `:interrupted`, whether its reader then returns,
   fails or panics. There's no partial map.

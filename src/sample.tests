@@ -7,7 +7,7 @@ fn extra_loss(originals: Str, damage: Damage, returned: Str, has_spans: Bool = t
     sample.spans = List.filled_by(originals.size, at => Span { start: at, end: at + 1 })
   }
 
-  count_extra_loss(sample, damage, align(sample.records, returned.bytes).fates)
+  count_extra_loss(sample, damage, returned.bytes, align(sample.records, returned.bytes))
 }
 
 expect extra_loss("abcd", :flip_bit(1, 0), "acd") == 0
@@ -20,6 +20,20 @@ test "losing the one of several equal records that was hit is no extra loss" {
   damage = Damage.flip_bit(each(0..3), 0)
   expect extra_loss("aaa", damage, "aa") == 0
   expect extra_loss("aaa", damage, "a") == 1
+}
+
+test "the order of the records can rule that out" {
+  first_two = Damage.zero_block(Span { start: 0, end: 2 })
+  expect extra_loss("abab", first_two, "ab") == 0
+  expect extra_loss("abab", first_two, "ba") == 1
+  expect extra_loss("abca", first_two, "abc") == 1
+}
+
+test "the records that were hit needn't be neighbors" {
+  spans = [0, 1, 2, 0, 3].map(start => Span { start, end: start + 1 })
+  sample = Sample<u8> { encoding: "abca".bytes, records: "abcaa".bytes, spans }
+  returned = "abc".bytes
+  expect count_extra_loss(sample, :flip_bit(0, 0), returned, align(sample.records, returned)) == 1
 }
 
 test "without spans, every record after the first is extra" {
