@@ -33,3 +33,5 @@
 - A survey or an examination that's canceled fails with `:interrupted`, whether its reader then returns,
   fails or panics. There's no partial map.
 - A reader that calls `runtime.abort_task` with `:transient` interrupts the survey too. That's no crash.
+- If the process's memory limit stops a reader while other work holds three fifths of it, the survey or
+  examination fails with `:short_of_memory`. That's no crash either. Any other stop for memory is one.

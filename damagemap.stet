@@ -246,6 +246,7 @@ fn call_isolated<R: Copy + Owned, E: Copy>(
   limits: Limits,
 ) -> Call<R> fails E | Problem {
   reading = tasks.isolated(limits: limits, () => reader(bytes)) catch tasks.StopReport(report) {
+    if report.out_of_shared_memory { fail Problem.short_of_memory }
     match report.reason {
       :panic | :memory | :cpu => return :crashed("{report}")
       :canceled | :shutdown => fail Problem.interrupted

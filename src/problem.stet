@@ -5,6 +5,7 @@ pub type Problem =
   | wrong_span_count(spans: Size, records: Size)
   | outside_encoding(end: Int, size: Size)
   | interrupted
+  | short_of_memory
 
 pub Problem is Shown {
   fn text(self) -> Text {
@@ -16,6 +17,7 @@ pub Problem is Shown {
         "each record needs one span, but there are {spans} for {records}"
       :outside_encoding(end, size) => "a range ends at {end}, but the encoding ends at {size}"
       :interrupted => "the work was canceled before the reader finished"
+      :short_of_memory => "the reader was stopped because other work held most of the memory"
     }
   }
 }

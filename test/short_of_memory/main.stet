@@ -16,7 +16,7 @@ fn read_hungrily(bytes: [u8], hungry_size: Size, need: Size) -> Reading<u8> {
 }
 
 // Checks the outcome of a cut at 1, by a survey and by an examination. If `expected` is none, each
-// has to give up without blaming the reader or the sample.
+// has to fail with `:short_of_memory`.
 fn check(hungry_size: Size, need: Size, expected: Outcome?, limits: Limits = Limits {}) {
   for is_survey in [true, false] {
     outcome: Outcome? = (if is_survey {
@@ -36,7 +36,7 @@ fn check(hungry_size: Size, need: Size, expected: Outcome?, limits: Limits = Lim
         limits,
       )?.trial.outcome
     }) catch problem {
-      if problem is :valid_encoding_refused(_) { panic("the sample was blamed") }
+      if problem is not :short_of_memory { panic("the problem is the memory") }
       none
     }
 
