@@ -3,5 +3,5 @@
 set -e
 folder=$(mktemp -d)
 trap 'rm -rf "$folder"' EXIT
-stet build test/short_of_memory/main.stet --dev -o "$folder/main"
+stet build tests/programs/short_of_memory.stet --dev -o "$folder/main"
 STET_MEMORY=256M "$folder/main"

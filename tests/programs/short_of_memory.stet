@@ -1,5 +1,5 @@
-// A reader isn't to blame for memory that other work holds. short_of_memory.sh runs this with a
-// limit of 256 MiB.
+// A reader isn't to blame for memory that other work holds. test/short_of_memory.sh runs this with
+// a limit of 256 MiB.
 
 import damagemap { Outcome, Plan, Reading, Sample, examine, survey }
 import tasks { Limits }
@@ -15,28 +15,26 @@ fn read_hungrily(bytes: [u8], hungry_size: Size, need: Size) -> Reading<u8> {
   Reading.of(copy scratch[..bytes.size])
 }
 
-// Checks the outcome of a cut at 1, by a survey and by an examination. If `expected` is none, each
-// has to fail with `:short_of_memory`.
+fn outcome_of_cut(
+  reader: concurrent fn([u8]) -> Reading<u8>,
+  limits: Limits,
+  is_survey: Bool,
+) -> Outcome? {
+  if is_survey {
+    return survey(sample, reader, cuts, limits).trials[1].outcome
+  }
+
+  examine(sample, reader, :cut_tail(1), limits)?.trial.outcome
+}
+
+// If `expected` is none, a survey and an examination both have to fail with `:short_of_memory`.
 fn check(hungry_size: Size, need: Size, expected: Outcome?, limits: Limits = Limits {}) {
   for is_survey in [true, false] {
-    outcome: Outcome? = (if is_survey {
-      some(
-        survey(
-          sample,
-          bytes => read_hungrily(bytes, hungry_size, need),
-          cuts,
-          limits,
-        ).trials[1].outcome
-      )
-    } else {
-      examine(
-        sample,
-        bytes => read_hungrily(bytes, hungry_size, need),
-        :cut_tail(1),
-        limits,
-      )?.trial.outcome
-    }) catch problem {
-      if problem is not :short_of_memory { panic("the problem is the memory") }
+    outcome = outcome_of_cut(
+      bytes => read_hungrily(bytes, hungry_size, need),
+      limits,
+      is_survey,
+    ) catch :short_of_memory {
       none
     }
 
