@@ -1,6 +1,14 @@
 # Notes
 
 ## Open questions
+- **What if damage changes a record to equal one that's lost?** The spec says that an unwarned change
+  is *always* silent corruption, but we compare by value and can't see this one. Cut the lines `12` and
+  `1` after one byte, and it's called a loss. Likewise, a flip that changed all of 4,000 one-byte records
+  showed a loss of 2,529. And if two equal records come back, just one with a warning, we trust that
+  warning unless the other stands at an altered original's own index, though `examine`'s alignment may
+  blame the other. To close this, a reader would have to say which bytes each record came from.
+- **Should a reader have limits by default?** We say no, since any number would make some slow, sound
+  reader crash. So one that loops forever hangs the survey, and nothing but a cancel ends one that waits.
 - **Does any error count as a warning about a wrong record?** We say no: the reader has to warn about
   that record, or about all of them. A reader that returns garbage and then reports a torn tail has
   still given its caller garbage to trust. This is the stricter reading of the spec.
@@ -11,7 +19,8 @@
   out of turn does harm. Where order doesn't matter, the caller sorts the records on both sides.
 
 ## Rules that must always hold
-1. A changed or invented record that comes back without a warning is always called silent corruption.
+1. A changed or invented record that comes back without a warning is always called silent corruption,
+   as far as values can show it (see the first question).
 2. In each trial, every original record is counted once: as intact, altered or lost.
 3. Damage that leaves the bytes unchanged is never counted as a trial.
 4. A range that no trial tested stays marked untested.

@@ -90,10 +90,12 @@ with no errors, for the undamaged encoding.
 | `stride` | 1 | Tests only bytes and blocks that start at least this many bytes apart. |
 
 By default there are about nine trials for each byte, and each reads the whole encoding. With a simple
-reader of lines, 16 KiB took 4 seconds and 64 KiB took a minute. For more, set `span` or `stride`.
+reader of lines, 16 KiB took 4 seconds and 64 KiB took a minute. For more, set `span` or `stride`. It's far
+slower if one flip changes most of many look-alike records: 4,000 one-byte deltas took a minute.
 
 **Limits** are optional too, and without them a reader that loops forever hangs the survey. Pass
-`limits: tasks.Limits { cpu: :total(1s), memory: 64 << 20 }` to limit each call of the reader.
+`limits: tasks.Limits { cpu: :total(1s), memory: 64 << 20 }` to limit each call of the reader. That
+doesn't stop one that waits forever. In a test, call `sim.allow_panics` first, or a crash fails the test.
 
 ## What you get
 Each trial has one outcome. From best to worst:
@@ -123,17 +125,21 @@ Each trial has one outcome. From best to worst:
 To look into a trial, call `examine(sample, reader, trial.damage)`. It returns the `reading`, and an
 `alignment` that says whether each original is intact, altered or lost.
 
-Records are compared by value. So if damage turns one record into an exact copy of another that it
-also loses, that can look like a plain loss. Distinct records make the best sample.
+**Records are compared by value, so choose ones that damage can't turn into each other.** It isn't enough
+that they differ. If the lines `12` and `1` are cut after the first byte, the changed record `1` passes
+for the second, and the trial shows a loss, not corruption. Records with few values, such as single
+bytes, often pass for each other, which makes losses look smaller. Long, unrelated records are best.
 
 ## What's proved
 **Of every trial that `survey` or `examine` returns:**
 - It's judged by what the reader returned for that trial's damaged bytes. It's `:crashed` just if that
   call was reported as a crash, and then every record is lost.
-- Otherwise it's silent corruption exactly when the records that were returned as good aren't the
-  originals in order, with perhaps some left out, or when one of them is counted as altering the
-  original at its own index. So a good record that equals no original always makes it so.
+- Otherwise it's silent corruption if the records that were returned as good aren't the originals in
+  order, with perhaps some left out. So one that equals no original always makes it so.
   `add_suspect` covers just its own record, `suspect_all` covers all, and `add_error` covers none.
+- It's silent corruption in just one other case: an original is altered, and the record at the same
+  index has no warning. That's proved of the alignment that `examine` shows. For `survey`, which runs
+  the same code, it's only tested.
 - A reader that returns only true records, in order, is never accused of corruption, and none of its
   records is counted as altered, invented or moved.
 - The other outcomes mean what the table above says, given the trial's count of extra losses.
@@ -163,8 +169,9 @@ checked proof.
   a missing record is called altered or lost; that a region is as long as it can be, and shows no larger
   a loss than its trials; and the printed report.
 - By examples: that the reader's results and warnings get out of its task; that a panic, or going over
-  the CPU or memory limit, is a crash; that canceled work is `:interrupted`; which records are moved;
-  that good samples are accepted and bad ones refused; and that the ranking is the one on this page.
+  the CPU or memory limit, is a crash; that canceled work is `:interrupted`, and a reader that other
+  work left no room for is `:short_of_memory`; which records are moved; that good samples are accepted
+  and bad ones refused; and that the ranking is the one on this page.
 
 **Checked at run time:** the sample and the ranges that you pass, the package's own indexes, and that
 the pairs which the `diff` library proposes are of equal records, in order.
