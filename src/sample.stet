@@ -12,11 +12,10 @@ pub data Sample<R: Owned> { encoding: List<u8>, records: List<R>, spans: List<Sp
 // the damage is taken to hit one record.
 //
 // An alignment only guesses which of two equal records was lost. So this takes it to be one that
-// was hit, unless the order of the `returned` records rules that out.
+// was hit, unless the order of the returned records rules that out.
 pub fn count_extra_loss<R: Key + Copy + Owned>(
   sample: Sample<R>,
   damage: Damage,
-  returned: [R],
   alignment: Alignment,
 ) -> Size {
   counts = alignment.counts()
@@ -25,6 +24,11 @@ pub fn count_extra_loss<R: Key + Copy + Owned>(
   (missing, excused) = count_missing(sample.records, is_hit, alignment.fates)
   if excused == 0 or counts.altered + counts.invented + counts.moved > 0 {
     return missing - excused
+  }
+
+  var returned = List<R>()
+  for index, fate in alignment.fates {
+    if fate is :intact(_) { returned.push(sample.records[index]) }
   }
 
   is_hit.count(hit => not hit) - (returned.size - fewest_hit(sample.records, is_hit, returned))

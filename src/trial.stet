@@ -30,7 +30,7 @@ pub fn judge<R: Key + Copy + Owned>(
   claim result.is_fair(sample.records) and result.trial.outcome is not :crashed
 
   alignment = align(sample.records, reading.records)
-  extra_loss = count_extra_loss(sample, damage, reading.records, alignment)
+  extra_loss = count_extra_loss(sample, damage, alignment)
   outcome = classify(sample.records, reading, alignment.fates, extra_loss)
   trial = Trial { damage, outcome, counts: alignment.counts(), extra_loss }
   Examination { trial, reading, alignment }
