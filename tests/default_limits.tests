@@ -1,7 +1,9 @@
 // A caller who passes no limits is still safe from a runaway reader.
 
-import damagemap { Plan, Reading, Sample, Span, examine, survey }
+import damagemap { Kind, Plan, Reading, Sample, Span, examine, survey }
 import sim
+import tasks { Limits }
+import ./formats { raw, read_raw }
 
 const log = Sample<Text> { encoding: [3, 65, 66, 3, 67, 68], records: ["AB", "CD"] }
 const zeroed_frames = Plan { kinds: [:zero_block], block_size: 3 }
@@ -43,4 +45,41 @@ test "an examination stops a reader that spins" {
   found = examine(log, bytes => read_frames(bytes, reports_errors: false), :zero_block(first_frame))
     else panic("the bytes changed")
   expect found.trial.outcome == :crashed and found.alignment.fates == [:lost, :lost]
+}
+
+type Runaway = filling | hoarding | sharing | spinning | spinning_in_tasks
+
+fn mebibytes(count: Size) -> List<u8> { List.filled(count << 20, u8(1)) }
+
+// Goes over a default limit if it's given `trigger`. Its memory is bounded, so that the test
+// doesn't use up the machine's if the limit is ever lost.
+fn read_wildly(bytes: [u8], trigger: [u8], runaway: Runaway) -> Reading<u8> {
+  if bytes != trigger { return read_raw(bytes) }
+  match runaway {
+    :filling => return read_raw(mebibytes(300)[..bytes.size])
+    :hoarding => return read_raw(List.filled_by(300, _ => mebibytes(1))[bytes.size][..1])
+    :sharing => return read_raw(List.filled_by(300, _ => Frozen.of(mebibytes(1)))[bytes.size][..1])
+    :spinning => while bytes == trigger {}
+    :spinning_in_tasks => tasks.each_index(2, _ => {
+      while bytes == trigger {}
+    })
+  }
+
+  read_raw(bytes)
+}
+
+test "however a reader runs away, and after any kind of damage, just that trial is a crash" {
+  runaway = each(Runaway.all)
+  plan = Plan { kinds: [each(Kind.all)], block_size: 1 }
+  sample = raw("abc")
+  tame = survey(sample, read_raw, plan, Limits {})
+  damage = tame.trials[0].damage
+  trigger = damage.apply(sample.encoding)
+
+  sim.allow_panics(2)
+  map = survey(sample, bytes => read_wildly(bytes, trigger, runaway), plan)
+  expect map.trials[0].outcome == :crashed and map.trials[0].counts.lost == 3
+  expect map.trials[1..] == tame.trials[1..]
+  expect examine(sample, bytes => read_wildly(bytes, trigger, runaway), damage)?.trial
+    == map.trials[0]
 }
