@@ -7,8 +7,6 @@
   showed a loss of 2,529. And if two equal records come back, just one with a warning, we trust that
   warning unless the other stands at an altered original's own index, though `examine`'s alignment may
   blame the other. To close this, a reader would have to say which bytes each record came from.
-- **Should a reader have limits by default?** We say no, since any number would make some slow, sound
-  reader crash. So one that loops forever hangs the survey, and nothing but a cancel ends one that waits.
 - **Does any error count as a warning about a wrong record?** We say no: the reader has to warn about
   that record, or about all of them. A reader that returns garbage and then reports a torn tail has
   still given its caller garbage to trust. This is the stricter reading of the spec.
@@ -26,6 +24,10 @@
 4. A range that no trial tested stays marked untested.
 5. The map and the worst losses never make a format look safer than one of its trials showed.
 6. A reader that returns only true records, in order, is never accused of corruption.
+7. Unless the caller passes limits, no damage can make the reader compute forever or use up the
+   machine's memory, as far as the runtime's limits reach (README.md says where they don't).
+8. The limits that a caller passes are the only ones that the package puts on the reader.
+9. A reader that stays within its limits gets the same map as it would with none.
 
 ## Other rules
 - A trial has one act of damage, made on a fresh copy of the encoding.

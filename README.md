@@ -93,9 +93,26 @@ By default there are about nine trials for each byte, and each reads the whole e
 reader of lines, 16 KiB took 4 seconds and 64 KiB took a minute. For more, set `span` or `stride`. It's far
 slower if one flip changes most of many look-alike records: 4,000 one-byte deltas took a minute.
 
-**Limits** are optional too, and without them a reader that loops forever hangs the survey. Pass
-`limits: tasks.Limits { cpu: :total(1s), memory: 64 << 20 }` to limit each call of the reader. That
-doesn't stop one that waits forever. In a test, call `sim.allow_panics` first, or a crash fails the test.
+**Limits** are optional too. By default, each call of the reader gets **2 seconds of CPU time and 256 MiB
+of memory**, in `survey` and in `examine`. A trial that goes over either is a crash, and the survey goes
+on. A reader that goes over them on the undamaged encoding is refused with `:valid_encoding_refused`, whose
+message says whether it was time or memory.
+
+Limits that you pass replace both defaults. To change one and keep the other, start from the package's
+`default_limits`:
+
+| For | Pass as `limits:` |
+|-|-|
+| A slow reader | `tasks.Limits { ..default_limits, cpu: :total(30s) }` |
+| A hungry reader | `tasks.Limits { ..default_limits, memory: 1 << 30 }` |
+| No limits at all | `tasks.Limits {}` |
+
+- A reader that spins takes its 2 seconds in each such trial, so lower `cpu` if there are many.
+- A reader that waits forever is ended only by a cancel or a deadline.
+- If the survey runs inside a task whose own memory limit stops the reader, that counts as a crash too.
+- The runtime can't stop a reader while it's editing a shared value, and doesn't count what it leaves
+  in one, or a child process (`stet doc TASKS.limits`).
+- In a test, call `sim.allow_panics` first, or a crash fails the test.
 
 ## What you get
 Each trial has one outcome. From best to worst:
@@ -159,19 +176,20 @@ bytes, often pass for each other, which makes losses look smaller. Long, unrelat
 
 **Where the proofs stop.** They're about calls that return, and don't say that a survey succeeds. They
 start from the result of one private function, `call_isolated`, which runs the reader in a task of its
-own. It's proved to be given your limits, and what it does with them is only tested. Generic code is
-proved for Text records, or else for Int (some of `Reading`, and the claims about calls of the reader),
-and for the readers in this package. For your own types and readers, it's the same code but not a
-checked proof.
+own. It's proved to be given your limits, or the defaults above if you pass none, and what it does with
+them is only tested. Generic code is proved for Text records, or else for Int (some of `Reading`, and
+the claims about calls of the reader), and for the readers in this package. For your own types and
+readers, it's the same code but not a checked proof.
 
 **Only tested:**
 - Against plain models: which damage a plan lists, and of which kind; how many losses are extra; whether
   a missing record is called altered or lost; that a region is as long as it can be, and shows no larger
   a loss than its trials; and the printed report.
 - By examples: that the reader's results and warnings get out of its task; that a panic, or going over
-  the CPU or memory limit, is a crash; that canceled work is `:interrupted`, and a reader that other
-  work left no room for is `:short_of_memory`; which records are moved; that good samples are accepted
-  and bad ones refused; and that the ranking is the one on this page.
+  the CPU or memory limit, is a crash; that a reader within its limits gets the same map as with none;
+  that canceled work is `:interrupted`, and a reader that other work left no room for is
+  `:short_of_memory`; which records are moved; that good samples are accepted and bad ones refused; and
+  that the ranking is the one on this page.
 
 **Checked at run time:** the sample and the ranges that you pass, the package's own indexes, and that
 the pairs which the `diff` library proposes are of equal records, in order.

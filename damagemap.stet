@@ -38,6 +38,10 @@ pub type Alignment = alignment.Alignment
 pub type Fate = alignment.Fate
 pub type Problem = problem.Problem
 
+// What each call of the reader gets if the caller passes no limits. Limits that are passed replace
+// both, so to change just one, write `Limits { ..default_limits, memory: 1 << 30 }`.
+pub const default_limits: Limits = Limits { cpu: :total(2s), memory: 256 << 20 }
+
 // Tries each act of damage in the plan on a fresh copy of the encoding, and records the outcomes.
 //
 // The reader reports damage in its Reading. If it fails instead, that's taken for trouble of its
@@ -47,7 +51,7 @@ pub fn survey<R: Key + Copy + Owned, E: Copy>(
   sample: Sample<R>,
   reader: concurrent fn([u8]) -> Reading<R> fails E,
   plan: Plan = Plan {},
-  limits: Limits = Limits {},
+  limits: Limits = default_limits,
 ) -> DamageMap fails E | Problem uses tasks {
   claim before call_isolated(limits: given) { given == limits }
 
@@ -113,7 +117,7 @@ pub fn examine<R: Key + Copy + Owned, E: Copy>(
   sample: Sample<R>,
   reader: concurrent fn([u8]) -> Reading<R> fails E,
   damage: Damage,
-  limits: Limits = Limits {},
+  limits: Limits = default_limits,
 ) -> Examination<R>? fails E | Problem uses tasks {
   claim before call_isolated(limits: given) { given == limits }
 

@@ -1,6 +1,6 @@
 // A caller who passes no limits is still safe from a runaway reader.
 
-import damagemap { Kind, Plan, Reading, Sample, Span, examine, survey }
+import damagemap { Kind, Plan, Problem, Reading, Sample, Span, default_limits, examine, survey }
 import sim
 import tasks { Limits }
 import ./formats { raw, read_raw }
@@ -82,4 +82,56 @@ test "however a reader runs away, and after any kind of damage, just that trial 
   expect map.trials[1..] == tame.trials[1..]
   expect examine(sample, bytes => read_wildly(bytes, trigger, runaway), damage)?.trial
     == map.trials[0]
+}
+
+expect default_limits == Limits { cpu: :total(2s), memory: 256 << 20 }
+
+// Fills 300 MiB first if there's just one byte.
+fn read_hungrily(bytes: [u8]) -> Reading<u8> {
+  if bytes.size != 1 { return read_raw(bytes) }
+  var scratch = mebibytes(300)
+  scratch[0] = bytes[0]
+  read_raw(scratch[..1])
+}
+
+test "a reader that fills 300 MiB has crashed" {
+  sim.allow_panics(1)
+  expect examine(raw([1, 2]), read_hungrily, :cut_tail(1))?.trial.outcome == :crashed
+}
+
+test "limits that are passed replace the default for memory, even if they don't set it" {
+  limits = each(Limits {}, Limits { ..default_limits, memory: 1 << 30 }, Limits { cpu: :total(1m) })
+  found = examine(raw([1, 2]), read_hungrily, :cut_tail(1), limits) else panic("the bytes changed")
+  expect found.trial.outcome == :silent_loss and found.trial.counts.loss() == 1
+
+  map = survey(raw([1, 2]), read_hungrily, Plan { kinds: [:cut_tail] }, limits)
+  expect map.trials[1] == found.trial
+}
+
+test "a reader that runs away on the undamaged encoding is refused, and the message says how" {
+  sim.allow_panics(2)
+  sample = raw("ab")
+  (runaway, message) = each(
+    (Runaway.filling, "the work ran out of memory"),
+    (Runaway.spinning, "the work used up its CPU time"),
+  )
+
+  expect survey(
+    sample,
+    bytes => read_wildly(bytes, bytes, runaway),
+  ) fails Problem.valid_encoding_refused(message)
+  expect examine(
+    sample,
+    bytes => read_wildly(bytes, bytes, runaway),
+    :cut_tail(1),
+  ) fails Problem.valid_encoding_refused(message)
+}
+
+test "the defaults don't limit how long a reader waits" {
+  map = survey(raw("ab"), bytes => {
+    expect tasks.sleep(24h) is :woke
+    read_raw(bytes)
+  })
+
+  expect map.trials == survey(raw("ab"), read_raw, limits: Limits {}).trials
 }
