@@ -1,7 +1,7 @@
 // A reader isn't to blame for memory that other work holds. test/short_of_memory.sh runs this with
 // a limit of 256 MiB.
 
-import damagemap { Outcome, Plan, Reading, Sample, examine, survey }
+import damagemap { Outcome, Plan, Reading, Sample, default_limits, examine, survey }
 import tasks { Limits }
 
 const sample = Sample<u8> { encoding: [1, 2], records: [1, 2] }
@@ -47,7 +47,9 @@ fn main() {
   for held in 0..=240 by 60 {
     other_work = List.filled(held << 20, u8(1))
     for hungry_size in 1..=2 {
-      check(hungry_size, 80, if held + 80 < 256 { :silent_loss } else { none })
+      for limits in [Limits {}, default_limits] {
+        check(hungry_size, 80, if held + 80 < 256 { :silent_loss } else { none }, limits)
+      }
     }
 
     check(1, 80, :crashed, Limits { memory: 1 << 20 })
