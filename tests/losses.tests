@@ -1,7 +1,7 @@
 // Checks what the proofs leave open about a loss: whether it's extra, and whether a record that
 // didn't come back is called altered or lost.
 
-import damagemap { Damage, Examination, Plan, Reading, Sample, Span, examine, survey }
+import damagemap { Counts, Damage, Examination, Plan, Reading, Sample, Span, examine, survey }
 
 // With so few values, equal records are common.
 type Record = u8 where it <= 3
@@ -97,6 +97,38 @@ test "where records come back in order, that tells equal ones apart" (layout: La
   }
 
   check_extra_losses(layout, returned)
+}
+
+test "where true records come back out of order, the lost ones are taken to be those that were hit" (
+  layout: Layout,
+  picks: List<u8>,
+) {
+  var left = layout.map(stored => u8(stored.record)), returned = List<u8>()
+  for pick in picks.first_items(layout.size) { returned.push(left.remove(Int(pick) % left.size)) }
+  check_extra_losses(layout, returned)
+}
+
+// Drawn readings seldom have just one thing wrong, such as one altered record among true ones.
+test "every short reading of a few equal records has the model's extra loss" {
+  records = each([1, 2, 3, 1], [1, 2, 1, 2])
+  layout = List.filled_by(4, at => Stored { record: u8(records[at]), from: at, to: at + 1 })
+  size = each(0..=4)
+  for digits in 0..4.pow(size) {
+    check_extra_losses(layout, List.filled_by(size, at => u8((digits >> (2 * at)) & 3)))
+  }
+}
+
+test "records that come back reordered don't make a loss extra" {
+  records: List<u8> = [1, 2, 3, 1]
+  spans = List.filled_by(4, at => Span { start: at, end: at + 1 })
+  found = examine(
+    Sample { encoding: records, records, spans },
+    bytes => Reading<u8>.of(if bytes == records { records } else { [1, 3, 2] }),
+    :flip_bit(0, 0),
+  ) else panic("a flip changes the bytes")
+
+  expect found.trial.outcome == :silent_corruption and found.trial.extra_loss == 0
+  expect found.trial.counts == Counts { intact: 3, altered: 0, lost: 1, invented: 0, moved: 1 }
 }
 
 fn examined(originals: [u8], returned: [u8]) -> Examination<u8> {
