@@ -1,24 +1,11 @@
 # Notes
 
 ## Open questions
-- **What if damage changes a record to equal one that's lost?** The spec says that an unwarned change
-  is *always* silent corruption, but we compare by value and can't see this one. Cut the lines `12` and
-  `1` after one byte, and it's called a loss. Likewise, a flip that changed all of 4,000 one-byte records
-  showed a loss of 2,529. And if two equal records come back, just one with a warning, we trust that
-  warning unless the other stands at an altered original's own index, though `examine`'s alignment may
-  blame the other. To close this, a reader would have to say which bytes each record came from.
-- **Does any error count as a warning about a wrong record?** We say no: the reader has to warn about
-  that record, or about all of them. A reader that returns garbage and then reports a torn tail has
-  still given its caller garbage to trust. This is the stricter reading of the spec.
-- **Which records are "extra"?** We say those whose own bytes weren't in the damaged range. The
-  spec's inputs don't say where each record lies, so a caller may add that. If they don't, every
-  record harmed after the first counts as extra.
-- **Are repeated and reordered records wrong data?** We say yes, since replaying a log entry twice or
-  out of turn does harm. Where order doesn't matter, the caller sorts the records on both sides.
+None.
 
 ## Rules that must always hold
 1. A changed or invented record that comes back without a warning is always called silent corruption,
-   as far as values can show it (see the first question).
+   as far as values can show it (see the first of the other rules).
 2. In each trial, every original record is counted once: as intact, altered or lost.
 3. Damage that leaves the bytes unchanged is never counted as a trial.
 4. A range that no trial tested stays marked untested.
@@ -30,6 +17,14 @@
 9. A reader that stays within its limits gets the same map as it would with none.
 
 ## Other rules
+- Readers don't have to say which bytes a record came from. Records are compared by value, so one that's
+  changed to equal a lost one passes for it. Of two equal records, the alignment may blame the one with
+  no warning while the outcome is flagged.
+- A warning has to be about that record, or about all of them. No other error excuses a wrong record.
+- Extra losses go by spans: a loss is extra if the damage didn't hit that record's bytes. Without spans,
+  every loss after the first is extra.
+- Repeated and reordered records are wrong data. Where order doesn't matter, the caller sorts the records
+  on both sides.
 - A trial has one act of damage, made on a fresh copy of the encoding.
 - A cut is shown at the first byte that it removes, and tests no other byte.
 - Damage to a block tests the whole block, even a byte in it that keeps its value. A swap tests both blocks.

@@ -146,6 +146,8 @@ To look into a trial, call `examine(sample, reader, trial.damage)`. It returns t
 that they differ. If the lines `12` and `1` are cut after the first byte, the changed record `1` passes
 for the second, and the trial shows a loss, not corruption. Records with few values, such as single
 bytes, often pass for each other, which makes losses look smaller. Long, unrelated records are best.
+And if two equal records come back, just one with a warning, the alignment may blame the one with no
+warning while the outcome is `:flagged_corruption`.
 
 ## What's proved
 **Of every trial that `survey` or `examine` returns:**
