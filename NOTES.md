@@ -15,6 +15,11 @@ None.
    machine's memory, as far as the runtime's limits reach (README.md says where they don't).
 8. The limits that a caller passes are the only ones that the package puts on the reader.
 9. A reader that stays within its limits gets the same map as it would with none.
+10. Adding a block size or raising the longest run never takes a trial away or changes one.
+11. Damage that's made from frames never splits a record's span.
+12. With a longest run of 0 and one block size, a survey has just the flips, the cuts and that size's
+    blocks, as it did before there were frames.
+13. Damage of the same kind to the same ranges is tried or excluded once, however many ways lead to it.
 
 ## Other rules
 - Readers don't have to say which bytes a record came from. Records are compared by value, so one that's
@@ -27,8 +32,16 @@ None.
   on both sides.
 - A trial has one act of damage, made on a fresh copy of the encoding.
 - A cut is shown at the first byte that it removes, and tests no other byte.
-- Damage to a block tests the whole block, even a byte in it that keeps its value. A swap tests both blocks.
-- The last block may be short. It's swapped only with the block before it.
+- Damage to a block or a run tests all of it, even a byte that keeps its value or lies between two of the
+  run's frames. A swap tests and hits both blocks, but not the bytes between them, even if it shifts those.
+- The last block of each size may be short. It's swapped only with the block before it.
+- Spans are joined into frames before the plan's range is applied, so a span inside the range isn't used
+  if its frame reaches outside.
+- A run is swapped with the one that comes next, even if the stride skips that one.
+- The blocks of a swap that's examined can come in either order, and are shown as they were given. An
+  empty block that's strictly inside the other counts as overlapping it, and is refused.
+- The line `No damage was lined up with records.` is only for a sample without spans. It isn't printed
+  if there are spans, even if the plan uses no frame.
 - A record that comes back unchanged but out of order is counted as intact, and also as moved.
 - A wrong record in a missing original's place makes that original altered. Any other is invented.
   If several originals are missing there, the first ones are taken to be altered.
