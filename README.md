@@ -142,6 +142,10 @@ Each trial has one outcome. From best to worst:
 To look into a trial, call `examine(sample, reader, trial.damage)`. It returns the `reading`, and an
 `alignment` that says whether each original is intact, altered or lost.
 
+You can also examine a swap of any two blocks, as `:swap_blocks(first, second)` with a `Span` for each.
+Bytes that lie between the blocks stay between them, and are neither tested nor hit. Blocks that overlap
+are refused with `:overlapping_blocks`.
+
 **Records are compared by value, so choose ones that damage can't turn into each other.** It isn't enough
 that they differ. If the lines `12` and `1` are cut after the first byte, the changed record `1` passes
 for the second, and the trial shows a loss, not corruption. Records with few values, such as single

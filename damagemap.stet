@@ -146,6 +146,10 @@ pub fn examine<R: Key + Copy + Owned, E: Copy>(
   }
 
   check_inside(damage.size_needed(), sample.encoding)
+  if damage is :swap_blocks(first, second) and not first.is_apart_from(second) {
+    fail Problem.overlapping_blocks(first, second)
+  }
+
   check_sample(sample, reader, limits)
   run_trial(sample, reader, damage, limits)
 }

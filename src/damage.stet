@@ -15,13 +15,13 @@ pub type Bit = Int where 0 <= it <= 7
 
 // One act of damage.
 // - `repeat_block` inserts a second copy of the block after the first.
-// - `swap_blocks` exchanges a block with the `next_size` bytes that follow it.
+// - `swap_blocks` exchanges two blocks that don't overlap, and leaves any bytes between them there.
 // - `cut_tail` removes the byte at `offset` and all that follow it.
 pub type Damage =
   | flip_bit(offset: Size, bit: Bit)
   | zero_block(Span)
   | repeat_block(Span)
-  | swap_blocks(first: Span, next_size: Size)
+  | swap_blocks(first: Span, second: Span)
   | cut_tail(offset: Size)
 
 pub Damage is Shown {
@@ -30,7 +30,7 @@ pub Damage is Shown {
       :flip_bit(offset, bit) => "flip bit {bit} of byte {offset}"
       :zero_block(block) => "zero {block}"
       :repeat_block(block) => "repeat {block}"
-      :swap_blocks(first, next_size) => "swap {first} with {first.end}..{first.end + next_size}"
+      :swap_blocks(first, second) => "swap {first} with {second}"
       :cut_tail(offset) => "cut at {offset}"
     }
   }
@@ -47,16 +47,17 @@ pub fn Damage.kind(self) -> Kind {
 }
 
 // The bytes that this damage tests, which is where a map shows its outcome. For a cut, that's just
-// the first byte removed, or else an early cut would hide the outcomes of all the later ones.
-pub fn Damage.site(self) -> Span {
-  claim every byte: Int { (result.start <= byte < result.end) == @tests(byte) }
+// the first byte removed, or else an early cut would hide the outcomes of all the later ones. Only
+// a swap has two sites. For other damage, the second is empty.
+pub fn Damage.sites(self) -> [Span; 2] {
+  claim every byte: Int { (result[0].has(byte) or result[1].has(byte)) == @tests(byte) }
 
-  start = match self {
-    :flip_bit(offset, _) | :cut_tail(offset) => offset
-    :zero_block(block) | :repeat_block(block) | :swap_blocks(block, _) => block.start
+  nowhere = Span { start: 0, end: 0 }
+  match self {
+    :flip_bit(offset, _) | :cut_tail(offset) => [Span { start: offset, end: offset + 1 }, nowhere]
+    :zero_block(block) | :repeat_block(block) => [block, nowhere]
+    :swap_blocks(first, second) => [first, second]
   }
-
-  Span { start, end: @size_needed() }
 }
 
 // The size of the smallest encoding that this damage fits.
@@ -64,19 +65,20 @@ pub fn Damage.size_needed(self) -> Int {
   match self {
     :flip_bit(offset, _) | :cut_tail(offset) => offset + 1
     :zero_block(block) | :repeat_block(block) => block.end
-    :swap_blocks(first, next_size) => first.end + next_size
+    :swap_blocks(first, second) => max(first.end, second.end)
   }
 }
 
 // Whether any byte of `span` is among those that this damage overwrites, repeats, swaps or removes.
 pub fn Damage.hits(self, span: Span) -> Bool {
   if self is :cut_tail(offset) { return max(offset, span.start) < span.end }
-  @site().overlaps(span)
+  @sites().any(site => site.overlaps(span))
 }
 
 // Returns a damaged copy of `bytes`.
 pub fn Damage.apply(self, bytes: [u8]) -> List<u8> {
   require @size_needed() <= bytes.size
+  require if self is :swap_blocks(first, second) { first.is_apart_from(second) } else { true }
   claim result == @applied_to(bytes)
 
   match self {
@@ -87,9 +89,11 @@ pub fn Damage.apply(self, bytes: [u8]) -> List<u8> {
     }
     :zero_block(block) => spliced(bytes, block, List.filled(block.size(), u8(0)))
     :repeat_block(block) => bytes[..block.end] + bytes[block.start..]
-    :swap_blocks(first, _) => {
-      both = @site()
-      spliced(bytes, both, bytes[first.end..both.end] + bytes[first.start..first.end])
+    :swap_blocks(first, second) => {
+      (left, right) = if first.end <= second.start { (first, second) } else { (second, first) }
+      gap = bytes[left.end..right.start]
+      swapped = bytes[right.start..right.end] + gap + bytes[left.start..left.end]
+      spliced(bytes, Span { start: left.start, end: right.end }, swapped)
     }
     :cut_tail(offset) => copy bytes[..offset]
   }
@@ -115,20 +119,33 @@ pub spec fn Damage.applied_to(self, bytes: [u8]) -> [u8] {
     :repeat_block(block) if block.end <= bytes.size => {
       bytes[..block.end] + bytes[block.start..block.end] + bytes[block.end..]
     }
-    :swap_blocks(first, next_size) if first.end + next_size <= bytes.size => {
-      end = first.end + next_size
-      bytes[..first.start] + bytes[first.end..end] + bytes[first.start..first.end] + bytes[end..]
+    :swap_blocks(first, second) if first.end <= second.start and second.end <= bytes.size => {
+      exchanged(bytes, first, second)
+    }
+    :swap_blocks(first, second) if second.end <= first.start and first.end <= bytes.size => {
+      exchanged(bytes, second, first)
     }
     :cut_tail(offset) if offset < bytes.size => bytes[..offset]
     else => bytes
   }
 }
 
-// Whether the byte is in this damage's `site`.
+spec fn exchanged(bytes: [u8], left: Span, right: Span) -> [u8] {
+  require left.end <= right.start, right.end <= bytes.size
+
+  bytes[..left.start]
+    + bytes[right.start..right.end]
+    + bytes[left.end..right.start]
+    + bytes[left.start..left.end]
+    + bytes[right.end..]
+}
+
+// Whether the byte is in one of this damage's `sites`.
 pub spec fn Damage.tests(self, byte: Int) -> Bool {
   match self {
     :flip_bit(offset, _) | :cut_tail(offset) => byte == offset
     :zero_block(block) | :repeat_block(block) => block.start <= byte < block.end
-    :swap_blocks(first, next_size) => first.start <= byte < first.end + next_size
+    :swap_blocks(first, second) =>
+      first.start <= byte < first.end or second.start <= byte < second.end
   }
 }

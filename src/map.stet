@@ -50,7 +50,7 @@ pub fn DamageMap.count(self, outcome: Outcome) -> Size {
 pub fn DamageMap.trials_at(self, offset: Size) -> List<Trial> {
   claim result == @trials.filter(trial => trial.damage.tests(offset))
 
-  @trials.filter(trial => trial.damage.site().has(offset))
+  @trials.filter(trial => trial.damage.sites().any(site => site.has(offset)))
 }
 
 // The first trial of this kind that altered or lost the most records, or none if there was no

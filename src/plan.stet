@@ -26,17 +26,21 @@ fn damage_of_kind(plan: Plan, kind: Kind, span: Span) -> List<Damage> {
   var planned = List<Damage>()
   for index in 0..span.size().ceil_div(width) by plan.stride.ceil_div(width) {
     start = span.start + index * width
-    block = Span { start, end: start + min(width, span.end - start) }
+    block = block_at(start, width, span)
     match kind {
       :flip_bit => for bit in 0..8 { planned.push(:flip_bit(start, bit)) }
       :zero_block => planned.push(:zero_block(block))
       :repeat_block => planned.push(:repeat_block(block))
       :swap_blocks => if block.end < span.end {
-        planned.push(:swap_blocks(block, min(width, span.end - block.end)))
+        planned.push(:swap_blocks(block, block_at(block.end, width, span)))
       }
       :cut_tail => planned.push(:cut_tail(start))
     }
   }
 
   planned
+}
+
+fn block_at(start: Size, width: Positive, span: Span) -> Span {
+  Span { start, end: start + min(width, span.end - start) }
 }

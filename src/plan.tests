@@ -38,7 +38,9 @@ test "nothing outside the span is tested" {
   span = Span { start: each(0..=3), end: each(3..=9) }
   plan = Plan { span, block_size: each(1..=5), stride: each(1..=3) }
   for damage in planned_damage(plan, 9) {
-    expect span.start <= damage.site().start < damage.site().end <= span.end
+    for site in damage.sites().first_items(if damage.kind() is :swap_blocks { 2 } else { 1 }) {
+      expect span.start <= site.start < site.end <= span.end
+    }
   }
 }
 
@@ -60,7 +62,7 @@ fn plain_plan(plan: Plan, span: Span) -> List<Damage> {
   if plan.kinds.has(:swap_blocks) {
     for block in blocks {
       next = every_block.first_where(other => other.start == block.end) else continue
-      planned.push(:swap_blocks(block, next.end - next.start))
+      planned.push(:swap_blocks(block, next))
     }
   }
 

@@ -25,10 +25,10 @@ fn worst_by_byte(trials: [Trial], size: Size) -> List<Worst?> {
   for index, trial in trials {
     invariant every offset in 0..size { is_honest(by_byte[offset], trials[..index], offset) }
 
-    mark(edit by_byte, trial.damage.site(), Worst {
-      outcome: trial.outcome,
-      loss: trial.counts.loss(),
-    })
+    found = Worst { outcome: trial.outcome, loss: trial.counts.loss() }
+    [first, second] = trial.damage.sites()
+    mark(edit by_byte, first, found)
+    mark(edit by_byte, second, found)
   }
 
   by_byte

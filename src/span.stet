@@ -11,3 +11,6 @@ pub fn Span.has(self, offset: Int) -> Bool { @start <= offset < @end }
 
 // Whether some byte is in both.
 pub fn Span.overlaps(self, other: Span) -> Bool { max(@start, other.start) < min(@end, other.end) }
+
+// Whether one ends before the other starts, or just where it does.
+pub fn Span.is_apart_from(self, other: Span) -> Bool { @end <= other.start or other.end <= @start }

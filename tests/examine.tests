@@ -1,7 +1,7 @@
 import damagemap { Counts, Damage, Problem, Reading, Sample, Span, Trial, examine }
 import sim
 import tasks { Limits }
-import ./formats { checked, raw, read_raw, read_skipping, read_until_error }
+import ./formats { checked, raw, read_raw, read_skipping, read_until_error, span }
 
 test "an examination shows what the reader said, and what became of each record" {
   damage = Damage.flip_bit(2, 0)
@@ -24,8 +24,8 @@ test "a lost record that wasn't hit is extra, even if an equal one that was hit 
 test "damage that changes nothing is no trial" {
   block = Span { start: 0, end: 2 }
   expect examine(raw("\0\0a"), read_raw, :zero_block(block)) is none
-  expect examine(raw("abab"), read_raw, :swap_blocks(block, 2)) is none
-  expect examine(raw("aaa"), read_raw, :swap_blocks(block, 1)) is none
+  expect examine(raw("abab"), read_raw, :swap_blocks(block, span(2, 4))) is none
+  expect examine(raw("aaa"), read_raw, :swap_blocks(block, span(2, 3))) is none
 }
 
 test "a reader that panics has crashed, and lost everything" {

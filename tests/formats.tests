@@ -2,8 +2,15 @@
 
 import damagemap { Reading, Sample, Span }
 
+pub fn span(start: Size, end: Size) -> Span { Span { start, end } }
+
 // Each record is stored as it is.
 pub fn raw(records: [u8]) -> Sample<u8> { Sample { encoding: records, records } }
+
+// The same, where each record's span is its own byte.
+pub fn spanned(records: [u8]) -> Sample<u8> {
+  Sample { ..raw(records), spans: List.filled_by(records.size, at => span(at, at + 1)) }
+}
 
 pub fn read_raw(bytes: [u8]) -> Reading<u8> { Reading.of(copy bytes) }
 

@@ -28,7 +28,8 @@ fn touches(damage: Damage, byte: Int) -> Bool {
   match damage {
     :flip_bit(offset, _) => byte == offset
     :zero_block(block) | :repeat_block(block) => block.start <= byte < block.end
-    :swap_blocks(first, next_size) => first.start <= byte < first.end + next_size
+    :swap_blocks(first, second) =>
+      first.start <= byte < first.end or second.start <= byte < second.end
     :cut_tail(offset) => byte >= offset
   }
 }

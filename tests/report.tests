@@ -51,7 +51,12 @@ type Offset = Int where 0 <= it <= 3
 type Loss = Int where 0 <= it <= 6
 
 // A trial, in a map of five bytes.
-data Made { kind: Kind, offset: Offset, outcome: Outcome, altered: Loss, lost: Loss }
+data Made { kind: Kind, offset: Offset, is_far: Bool, outcome: Outcome, altered: Loss, lost: Loss }
+
+// The byte that a swap exchanges with the one at `offset`.
+fn Made.next(self) -> Size {
+  if @is_far { 4 } else { @offset + 1 }
+}
 
 fn Made.damage(self) -> Damage {
   block = Span { start: @offset, end: @offset + 1 }
@@ -59,13 +64,13 @@ fn Made.damage(self) -> Damage {
     :flip_bit => :flip_bit(@offset, 0)
     :zero_block => :zero_block(block)
     :repeat_block => :repeat_block(block)
-    :swap_blocks => :swap_blocks(block, 1)
+    :swap_blocks => :swap_blocks(block, Span { start: @next(), end: @next() + 1 })
     :cut_tail => :cut_tail(@offset)
   }
 }
 
 fn Made.tests(self, byte: Int) -> Bool {
-  byte == @offset or (@kind is :swap_blocks and byte == @offset + 1)
+  byte == @offset or (@kind is :swap_blocks and byte == @next())
 }
 
 fn Made.loss(self) -> Int { @altered + @lost }
