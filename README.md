@@ -86,8 +86,13 @@ with no errors, for the undamaged encoding.
 |-|-|-|
 | `kinds` | all five | `:flip_bit`, `:zero_block`, `:repeat_block`, `:swap_blocks` and `:cut_tail` |
 | `block_size` | 16 | A block is zeroed, inserted again after itself, or swapped with the next. |
+| `more_block_sizes` | none | Each is used as `block_size` is. Their order and repeats don't matter. |
 | `span` | everything | The bytes to test. Blocks are counted from its start. |
 | `stride` | 1 | Tests only bytes and blocks that start at least this many bytes apart. |
+
+Damage of the same kind to the same ranges is tried or excluded once, however many ways lead to it. Trials
+and exclusions go by kind, then by where the first block starts and ends, and then likewise for the second.
+Flips and cuts go by position.
 
 By default there are about nine trials for each byte, and each reads the whole encoding. With a simple
 reader of lines, 16 KiB took 4 seconds and 64 KiB took a minute. For more, set `span` or `stride`. It's far

@@ -8,34 +8,43 @@ pub type Positive = Int where it >= 1
 // - `span`: the part of the encoding to test, or none for all of it. Blocks are counted from its
 //   start, and the last may be short.
 // - `stride`: to save time, test only bytes and blocks that start at least this many bytes apart.
+// - `more_block_sizes`: each is used as `block_size` is.
 pub data Plan {
   kinds: List<Kind> = copy Kind.all,
   block_size: Positive = 16,
   span: Span? = none,
   stride: Positive = 1,
+  more_block_sizes: List<Positive> = [],
 }
 
-// Lists the damage for an encoding of `size` bytes, by kind and then by position.
+// Lists the damage for an encoding of `size` bytes, by kind and then by position, each act once.
 pub fn planned_damage(plan: Plan, size: Size) -> List<Damage> {
   span = plan.span else Span { start: 0, end: size }
   Kind.all.filter(kind => plan.kinds.has(kind)).flat_map(kind => damage_of_kind(plan, kind, span))
 }
 
 fn damage_of_kind(plan: Plan, kind: Kind, span: Span) -> List<Damage> {
-  width = if kind is :flip_bit | :cut_tail { 1 } else { plan.block_size }
+  var planned = widths(plan, kind).flat_map(width => damage_on_grid(kind, span, width, plan.stride))
+  planned.sort_by(damage => position(damage))
+  planned.dedup()
+  planned
+}
+
+// The sizes of the blocks that get this kind of damage, each once.
+fn widths(plan: Plan, kind: Kind) -> List<Positive> {
+  if kind is :flip_bit | :cut_tail { return [1] }
+  var sizes = plan.more_block_sizes + [plan.block_size]
+  sizes.sort()
+  sizes.dedup()
+  sizes
+}
+
+fn damage_on_grid(kind: Kind, span: Span, width: Positive, stride: Positive) -> List<Damage> {
   var planned = List<Damage>()
-  for index in 0..span.size().ceil_div(width) by plan.stride.ceil_div(width) {
-    start = span.start + index * width
-    block = block_at(start, width, span)
-    match kind {
-      :flip_bit => for bit in 0..8 { planned.push(:flip_bit(start, bit)) }
-      :zero_block => planned.push(:zero_block(block))
-      :repeat_block => planned.push(:repeat_block(block))
-      :swap_blocks => if block.end < span.end {
-        planned.push(:swap_blocks(block, block_at(block.end, width, span)))
-      }
-      :cut_tail => planned.push(:cut_tail(start))
-    }
+  for index in 0..span.size().ceil_div(width) by stride.ceil_div(width) {
+    block = block_at(span.start + index * width, width, span)
+    next = if block.end < span.end { some(block_at(block.end, width, span)) } else { none }
+    planned.append(damage_to(kind, block, next))
   }
 
   planned
@@ -43,4 +52,25 @@ fn damage_of_kind(plan: Plan, kind: Kind, span: Span) -> List<Damage> {
 
 fn block_at(start: Size, width: Positive, span: Span) -> Span {
   Span { start, end: start + min(width, span.end - start) }
+}
+
+// `next` is what the block is swapped with, if anything.
+fn damage_to(kind: Kind, block: Span, next: Span?) -> List<Damage> {
+  match kind {
+    :flip_bit => List.filled_by(8, bit => Damage.flip_bit(block.start, bit))
+    :zero_block => [:zero_block(block)]
+    :repeat_block => [:repeat_block(block)]
+    :swap_blocks => if next is some(other) { [:swap_blocks(block, other)] } else { [] }
+    :cut_tail => [:cut_tail(block.start)]
+  }
+}
+
+// Orders the acts of one kind. No two have the same position.
+fn position(damage: Damage) -> (Int, Int, Int, Int) {
+  match damage {
+    :flip_bit(offset, bit) => (offset, bit, 0, 0)
+    :zero_block(block) | :repeat_block(block) => (block.start, block.end, 0, 0)
+    :swap_blocks(first, second) => (first.start, first.end, second.start, second.end)
+    :cut_tail(offset) => (offset, 0, 0, 0)
+  }
 }

@@ -106,3 +106,43 @@ test "by default, every kind is tried on every byte, in blocks of 16" {
   stated = Plan { kinds: copy Kind.all, block_size: 16, span: none, stride: 1 }
   expect planned_damage(Plan {}, 40) == plain_plan(stated, Span { start: 0, end: 40 })
 }
+
+// Goes through all the damage that fits `size` bytes, in the order of a map, and keeps what's
+// wanted.
+fn in_map_order(wanted: [Damage], size: Size) -> List<Damage> {
+  var blocks = List<Span>()
+  for start in 0..size {
+    for end in start + 1..=size { blocks.push(Span { start, end }) }
+  }
+
+  var all = List.filled_by(8 * size, at => Damage.flip_bit(at / 8, at % 8))
+  all += blocks.map(block => Damage.zero_block(block))
+  all += blocks.map(block => Damage.repeat_block(block))
+  for first in blocks {
+    for second in blocks {
+      if first.end <= second.start { all.push(:swap_blocks(first, second)) }
+    }
+  }
+
+  all += List.filled_by(size, at => Damage.cut_tail(at))
+  set = Set.of(wanted)
+  all.filter(damage => set.has(damage))
+}
+
+type Small = Int where 1 <= it <= 12
+type Sizes = List<Small> where it.size <= 4
+
+test "more block sizes add what each would list alone, in order and once" (
+  block_size: Small,
+  sizes: Sizes,
+  stride: Small,
+) {
+  span = Span { start: each(0, 1), end: 11 }
+  plan = Plan { span, block_size, stride, more_block_sizes: sizes.map(size => Positive(size)) }
+  var wanted = plain_plan(plan, span)
+  for size in sizes {
+    wanted += plain_plan(Plan { ..plan, block_size: size }, span)
+  }
+
+  expect planned_damage(plan, 12) == in_map_order(wanted, 12)
+}

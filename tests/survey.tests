@@ -129,3 +129,10 @@ test "each trial's outcome agrees with its counts" (records: Records, block_size
     if trial.outcome is :harmless | :recovered { expect counts.intact == records.size }
   }
 }
+
+test "several block sizes make one map, whatever their order and repeats" {
+  plan = Plan { kinds: [:zero_block], block_size: 4, more_block_sizes: [3, 2, 4] }
+  map = survey(raw([1, 2, 3, 4, 5, 6, 7, 8]), read_raw, plan)
+  expect map.trials.map(trial => "{trial.damage}").join(", ")
+    == "zero 0..2, zero 0..3, zero 0..4, zero 2..4, zero 3..6, zero 4..6, zero 4..8, zero 6..8"
+}
