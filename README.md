@@ -64,7 +64,8 @@ records that were altered or lost. demo/main.stet compares two designs for a che
 **A `Sample`** has the `encoding` and its `records`, which can be of any type that a Map takes as a
 key. For a float, use its `bits()`. If you can, add `spans`, with a `Span { start, end }` for each
 record's bytes. Then a loss is *extra* only if the damage didn't hit that record. Without spans, any
-loss of two or more records is extra.
+loss of two or more records is extra. Spans also let a survey damage whole records. **A span should include
+its record's separator or padding,** or else a repeat of it won't look like the record written twice.
 
 **A reader** takes bytes and returns a `Reading`:
 
@@ -87,14 +88,29 @@ with no errors, for the undamaged encoding.
 | `kinds` | all five | `:flip_bit`, `:zero_block`, `:repeat_block`, `:swap_blocks` and `:cut_tail` |
 | `block_size` | 16 | A block is zeroed, inserted again after itself, or swapped with the next. |
 | `more_block_sizes` | none | Each is used as `block_size` is. Their order and repeats don't matter. |
+| `longest_run` | 1 | The most frames that are damaged together (see below). 0 turns that off. |
 | `span` | everything | The bytes to test. Blocks are counted from its start. |
-| `stride` | 1 | Tests only bytes and blocks that start at least this many bytes apart. |
+| `stride` | 1 | Tests only bytes, blocks and runs that start at least this many bytes apart. |
+
+**Frames and runs.** Retried and reordered writes move whole records, which blocks on a grid almost never
+line up with. So if there are spans, a survey damages whole records too:
+
+- A *frame* is the bytes of a record's span. Spans that share a byte, directly or through others, make one
+  frame. Spans that only touch don't, and an empty span makes none. Frames go in byte order, and only those
+  that lie wholly inside the plan's `span` are used.
+- A *run* is one or more consecutive frames, with any bytes between them. Every length up to `longest_run`
+  is tried, starting at every frame where it fits. Raise it if your writer retries whole batches.
+- As far as `kinds` allows, each run is zeroed, repeated, and swapped with the run of as many frames that
+  comes next. The tail is also cut at its first byte. These trials count under their kinds like any others.
+- A swap leaves any bytes between the two runs between them, as in `swap 1..3 with 4..5`.
+- For each length, the stride takes the first run, and then each that starts at least `stride` bytes after
+  the last one taken.
 
 Damage of the same kind to the same ranges is tried or excluded once, however many ways lead to it. Trials
 and exclusions go by kind, then by where the first block starts and ends, and then likewise for the second.
 Flips and cuts go by position.
 
-By default there are about nine trials for each byte, and each reads the whole encoding. With a simple
+By default there are about nine trials for each byte and three for each frame, and each reads the whole encoding. With a simple
 reader of lines, 16 KiB took 4 seconds and 64 KiB took a minute. For more, set `span` or `stride`. It's far
 slower if one flip changes most of many look-alike records: 4,000 one-byte deltas took a minute.
 

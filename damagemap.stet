@@ -22,6 +22,7 @@ pub type Reading<R: Owned> = readings.Reading<R>
 pub type Span = byte_spans.Span
 pub type Plan = plans.Plan
 pub type Positive = plans.Positive
+pub type NonNegative = plans.NonNegative
 pub type Damage = damages.Damage
 pub type Kind = damages.Kind
 pub type Bit = damages.Bit
@@ -69,7 +70,7 @@ pub fn survey<R: Key + Copy + Owned, E: Copy>(
 
   // The trials and the excluded damage together are the whole plan.
   claim if succeeds {
-    planned = planned_damage(plan, sample.encoding.size)
+    planned = planned_damage(plan, sample.encoding.size, sample.spans else [])
     result.trials.map(trial => trial.damage)
         == planned.filter(damage => damage.changes(sample.encoding))
       and result.excluded == planned.filter(damage => not damage.changes(sample.encoding))
@@ -95,7 +96,7 @@ pub fn survey<R: Key + Copy + Owned, E: Copy>(
   check_sample(sample, reader, limits)
 
   var made = List<Trial>(), excluded = List<Damage>()
-  for damage in planned_damage(plan, sample.encoding.size) {
+  for damage in planned_damage(plan, sample.encoding.size, sample.spans else []) {
     match run_trial(sample, reader, damage, limits) {
       some(examination) => made.push(examination.trial)
       none => excluded.push(damage)

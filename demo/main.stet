@@ -2,7 +2,7 @@
 // replay a payment twice.
 
 import crc
-import damagemap { Plan, Reading, Sample, Span, examine, survey }
+import damagemap { Reading, Sample, Span, examine, survey }
 
 const entries: List<Text> = ["open ann", "pay 125", "open bob", "pay 40", "refund 15", "close ann"]
 
@@ -72,9 +72,8 @@ fn read_numbered(bytes: [u8]) -> Reading<Text> {
 }
 
 fn main() {
-  plan = Plan { block_size: 25 }
   plain = write_log((_, entry) => copy entry.bytes)
-  map = survey(plain, read_plain, plan)
+  map = survey(plain, read_plain)
   Console.print("Plain log: {map}")
 
   if map.trials.first_where(trial => trial.outcome is :silent_corruption) is some(trial) {
@@ -85,5 +84,5 @@ fn main() {
   }
 
   numbered = write_log((index, entry) => concat([[u8(index)], entry]))
-  Console.print("Numbered log: {survey(numbered, read_numbered, plan).summary()}")
+  Console.print("Numbered log: {survey(numbered, read_numbered).summary()}")
 }

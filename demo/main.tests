@@ -1,3 +1,4 @@
+import damagemap { Plan }
 import system { FakeLog, FakeStdout }
 
 test "numbering the entries ends silent corruption and extra loss, but a cut can still be missed" {
@@ -8,9 +9,38 @@ test "numbering the entries ends silent corruption and extra loss, but a cut can
   printed = stdout.out.utf8_lossy()
   (plain, rest) = printed.cut_text("Numbered log")
   expect plain.contains("silent corruption") and plain.contains("extra loss")
-  expect plain.contains("silently gives: open ann, pay 125, open ann, pay 125, open bob")
+  expect plain.contains("silently gives: open ann, open ann, pay 125, open bob")
 
   numbered = rest else panic("both designs are printed")
   expect not numbered.contains("corruption") and not numbered.contains("extra loss")
   expect numbered.contains("silent loss")
+}
+
+fn plain_log() -> Sample<Text> { write_log((_, entry) => copy entry.bytes) }
+
+test "only damage to whole frames finds the plain log's replay" {
+  plain = plain_log()
+  expect plain.encoding.size == 77
+  expect plain.spans.map(spans => spans.map(span => span.start)) == [0, 13, 25, 38, 49, 63]
+
+  map = survey(plain, read_plain)
+  expect map.trials_of(:repeat_block).size == 11 and map.trials_of(:swap_blocks).size == 9
+  expect map.count(:silent_corruption) == 11
+
+  worst = map.worst_loss(:repeat_block) else panic("repeats were tried")
+  expect worst.counts.loss() == 5 and "{worst.damage}" == "repeat 0..16"
+
+  on_grid = survey(plain, read_plain, Plan { longest_run: 0 })
+  expect on_grid.trials_of(:repeat_block).size == 5 and on_grid.trials_of(:swap_blocks).size == 4
+  expect on_grid.count(:silent_corruption) == 0
+}
+
+test "blocks that happen to line up with frames still find it" {
+  plan = Plan { block_size: 25, longest_run: 0 }
+  trial = survey(plain_log(), read_plain, plan).trials
+      .first_where(one => one.outcome is :silent_corruption)
+    else panic("there's a replay")
+  found = examine(plain_log(), read_plain, trial.damage) else panic("a trial changes the bytes")
+  expect found.reading.records.join(", ")
+    .starts_with("open ann, pay 125, open ann, pay 125, open bob")
 }

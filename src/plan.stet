@@ -1,30 +1,41 @@
 // Chooses the damage that a survey tries.
 
 import ./damage { Damage, Kind }
+import ./frames { find_frames }
 import ./span { Span }
 
 pub type Positive = Int where it >= 1
+pub type NonNegative = Int where it >= 0
 
 // - `span`: the part of the encoding to test, or none for all of it. Blocks are counted from its
 //   start, and the last may be short.
-// - `stride`: to save time, test only bytes and blocks that start at least this many bytes apart.
+// - `stride`: to save time, test only bytes, blocks and runs that start at least this many bytes
+//   apart.
 // - `more_block_sizes`: each is used as `block_size` is.
+// - `longest_run`: the most frames that are damaged as one block. With 0, no damage is made from
+//   frames.
 pub data Plan {
   kinds: List<Kind> = copy Kind.all,
   block_size: Positive = 16,
   span: Span? = none,
   stride: Positive = 1,
   more_block_sizes: List<Positive> = [],
+  longest_run: NonNegative = 1,
 }
 
-// Lists the damage for an encoding of `size` bytes, by kind and then by position, each act once.
-pub fn planned_damage(plan: Plan, size: Size) -> List<Damage> {
+// Lists the damage for an encoding of `size` bytes whose records have these spans, by kind and then
+// by position, each act once.
+pub fn planned_damage(plan: Plan, size: Size, spans: [Span]) -> List<Damage> {
   span = plan.span else Span { start: 0, end: size }
-  Kind.all.filter(kind => plan.kinds.has(kind)).flat_map(kind => damage_of_kind(plan, kind, span))
+  frames = find_frames(spans, span)
+  Kind.all
+    .filter(kind => plan.kinds.has(kind))
+    .flat_map(kind => damage_of_kind(plan, kind, span, frames))
 }
 
-fn damage_of_kind(plan: Plan, kind: Kind, span: Span) -> List<Damage> {
+fn damage_of_kind(plan: Plan, kind: Kind, span: Span, frames: [Span]) -> List<Damage> {
   var planned = widths(plan, kind).flat_map(width => damage_on_grid(kind, span, width, plan.stride))
+  planned.append(damage_to_runs(kind, frames, plan.longest_run, plan.stride))
   planned.sort_by(damage => position(damage))
   planned.dedup()
   planned
@@ -52,6 +63,52 @@ fn damage_on_grid(kind: Kind, span: Span, width: Positive, stride: Positive) -> 
 
 fn block_at(start: Size, width: Positive, span: Span) -> Span {
   Span { start, end: start + min(width, span.end - start) }
+}
+
+fn damage_to_runs(
+  kind: Kind,
+  frames: [Span],
+  longest_run: NonNegative,
+  stride: Positive,
+) -> List<Damage> {
+  // A longer run has the same first byte, so it would only repeat a cut.
+  longest = match kind {
+    :flip_bit => 0
+    :cut_tail => min(longest_run, 1)
+    :zero_block | :repeat_block | :swap_blocks => longest_run
+  }
+
+  var planned = List<Damage>()
+  for first in run_starts(frames, stride) {
+    for length in 1..=min(longest, frames.size - first) {
+      end = first + length
+      next = if length <= frames.size - end {
+        some(run_of(frames[end..end + length]))
+      } else {
+        none
+      }
+
+      planned.append(damage_to(kind, run_of(frames[first..end]), next))
+    }
+  }
+
+  planned
+}
+
+// The indexes of the frames that the stride takes. Runs of every length start at the same ones, as
+// far as they fit.
+fn run_starts(frames: [Span], stride: Positive) -> List<Size> {
+  var taken = List<Size>()
+  for index, frame in frames {
+    if taken.last() is some(previous) and frame.start - frames[previous].start < stride { continue }
+    taken.push(index)
+  }
+
+  taken
+}
+
+fn run_of(frames: [Span]) -> Span {
+  Span { start: frames[0].start, end: frames[frames.size - 1].end }
 }
 
 // `next` is what the block is swapped with, if anything.

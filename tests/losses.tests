@@ -71,8 +71,16 @@ fn fewest_left_out(originals: [u8], is_touched: [Bool], returned: [u8]) -> Size?
 fn check_extra_losses(layout: [Stored], returned: [u8]) {
   records = layout.map(stored => u8(stored.record))
   sample = Sample { encoding, records, spans: layout.map(stored => stored.span()) }
-  map = survey(sample, bytes => read_scripted(bytes, records, returned), Plan { block_size: 2 })
-  expect map.trials.size == 62
+  plan = Plan { block_size: 2, longest_run: 0 }
+  on_grid = survey(sample, bytes => read_scripted(bytes, records, returned), plan)
+  expect on_grid.trials.size == 62
+
+  map = survey(sample, bytes => read_scripted(bytes, records, returned), Plan {
+    ..plan,
+    longest_run: 3,
+  })
+
+  expect on_grid.trials.all(trial => map.trials.has(trial))
   for trial in map.trials {
     is_touched = layout.map(stored => stored.is_touched_by(trial.damage))
     untouched = layout.filter(stored => not stored.is_touched_by(trial.damage))
