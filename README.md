@@ -39,10 +39,11 @@ fn main() {
 ```text
 3 records in 6 bytes
 No spans were given, so any loss of two or more records is extra.
+No damage was lined up with records.
 
-damage          trials  excluded  worst loss  caused by             worst outcome
-flip a bit          48         0           3  flip bit 0 of byte 0  extra loss
-zero a block         2         1           1  zero 0..2             silent corruption
+damage          trials  excluded  worst loss  caused by             worst outcome      shown by
+flip a bit          48         0           3  flip bit 0 of byte 0  extra loss         flip bit 0 of byte 0
+zero a block         2         1           1  zero 0..2             silent corruption  zero 0..2
 repeat a block       0         0                                    untested
 swap blocks          0         0                                    untested
 cut the tail         0         0                                    untested
@@ -58,7 +59,8 @@ swap blocks     0..6   untested
 cut the tail    0..6   untested
 ```
 Bytes 2..4 were zero already, so zeroing them tested nothing. A *loss* is the number of original
-records that were altered or lost. demo/main.stet compares two designs for a checksummed log.
+records that were altered or lost. A replay loses nothing, so look under `shown by`, which names the first
+trial that had the worst outcome. demo/main.stet compares two designs for a checksummed log.
 
 ## What you supply
 **A `Sample`** has the `encoding` and its `records`, which can be of any type that a Map takes as a
@@ -155,6 +157,7 @@ Each trial has one outcome. From best to worst:
 |-|-|
 | `regions()`, `regions_of(kind)` | Byte ranges, each with its `worst` outcome and loss, or none if it's untested |
 | `worst_loss(kind)` | The trial of that kind with the largest loss |
+| `worst_outcome(kind)` | The first trial of that kind that had its worst outcome, or none if it's untested |
 | `count(outcome)` | A number of trials, as in `expect map.count(:silent_corruption) == 0` |
 | `trials`, `trials_of(kind)`, `trials_at(offset)` | Trials, each with its `damage`, `outcome`, `counts` and `extra_loss` |
 | `excluded` | The damage that would have changed nothing |

@@ -76,7 +76,7 @@ fn main() {
   map = survey(plain, read_plain)
   Console.print("Plain log: {map}")
 
-  if map.trials.first_where(trial => trial.outcome is :silent_corruption) is some(trial) {
+  if map.worst_outcome(:repeat_block) is some(trial) and trial.outcome is :silent_corruption {
     found = examine(plain, read_plain, trial.damage) else panic("a trial changes the bytes")
     Console.print(
       "After \"{trial.damage}\", it silently gives: {found.reading.records.join(", ")}\n"

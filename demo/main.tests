@@ -1,4 +1,4 @@
-import damagemap { Plan }
+import damagemap { DamageMap, Kind, Plan }
 import system { FakeLog, FakeStdout }
 
 test "numbering the entries ends silent corruption and extra loss, but a cut can still be missed" {
@@ -18,6 +18,11 @@ test "numbering the entries ends silent corruption and extra loss, but a cut can
 
 fn plain_log() -> Sample<Text> { write_log((_, entry) => copy entry.bytes) }
 
+fn worst_of(map: DamageMap, kind: Kind) -> Text {
+  trial = map.worst_outcome(kind) else panic("the kind was tried")
+  "{trial.outcome.label}: {trial.damage}"
+}
+
 test "only damage to whole frames finds the plain log's replay" {
   plain = plain_log()
   expect plain.encoding.size == 77
@@ -26,6 +31,8 @@ test "only damage to whole frames finds the plain log's replay" {
   map = survey(plain, read_plain)
   expect map.trials_of(:repeat_block).size == 11 and map.trials_of(:swap_blocks).size == 9
   expect map.count(:silent_corruption) == 11
+  expect worst_of(map, :repeat_block) == "silent corruption: repeat 0..13"
+  expect worst_of(map, :swap_blocks) == "silent corruption: swap 0..13 with 13..25"
 
   worst = map.worst_loss(:repeat_block) else panic("repeats were tried")
   expect worst.counts.loss() == 5 and "{worst.damage}" == "repeat 0..16"
@@ -33,6 +40,8 @@ test "only damage to whole frames finds the plain log's replay" {
   on_grid = survey(plain, read_plain, Plan { longest_run: 0 })
   expect on_grid.trials_of(:repeat_block).size == 5 and on_grid.trials_of(:swap_blocks).size == 4
   expect on_grid.count(:silent_corruption) == 0
+  expect on_grid.worst_outcome(:repeat_block)?.outcome == :extra_loss
+  expect on_grid.worst_outcome(:swap_blocks)?.outcome == :extra_loss
 }
 
 test "blocks that happen to line up with frames still find it" {

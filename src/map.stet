@@ -67,6 +67,25 @@ pub fn DamageMap.worst_loss(self, kind: Kind) -> Trial? {
   @trials_of(kind).max_by(trial => trial.counts.loss())
 }
 
+// The first trial of this kind that had its worst outcome, or none if there was no trial.
+pub fn DamageMap.worst_outcome(self, kind: Kind) -> Trial? {
+  claim if result is some(worst) {
+    worst.damage.kind() == kind and any at, trial in @trials {
+      trial == worst and every earlier in @trials[..at] {
+        if earlier.damage.kind() == kind { earlier.outcome.rank() < worst.outcome.rank() }
+      }
+    }
+  }
+
+  claim every trial in @trials {
+    if trial.damage.kind() == kind {
+      result is some(worst) and worst.outcome.rank() >= trial.outcome.rank()
+    }
+  }
+
+  @trials_of(kind).max_by(trial => trial.outcome.severity())
+}
+
 pub fn DamageMap.trials_of(self, kind: Kind) -> List<Trial> {
   @trials.filter(trial => trial.damage.kind() == kind)
 }

@@ -6,13 +6,14 @@ test "a report shows the worst losses, the regions and what wasn't tested" {
   expect "{map}" == """
     3 records in 3 bytes
     No spans were given, so any loss of two or more records is extra.
+    No damage was lined up with records.
 
-    damage          trials  excluded  worst loss  caused by  worst outcome
+    damage          trials  excluded  worst loss  caused by  worst outcome      shown by
     flip a bit           0         0                         untested
-    zero a block         2         1           1  zero 0..1  silent corruption
+    zero a block         2         1           1  zero 0..1  silent corruption  zero 0..1
     repeat a block       0         0                         untested
     swap blocks          0         0                         untested
-    cut the tail         3         0           3  cut at 0   silent loss
+    cut the tail         3         0           3  cut at 0   silent loss        cut at 0
 
     damage          bytes  worst outcome      worst loss
     flip a bit      0..3   untested
@@ -44,7 +45,7 @@ test "the summary's worst outcome and worst loss can come from different, later 
 
   expect map.trials.map(trial => trial.outcome) == [:noticed, :silent_loss, :noticed]
   expect map.summary()
-    .ends_with("cut the tail         3         0           2  cut at 1   silent loss\n")
+    .ends_with("cut the tail         3         0           2  cut at 1   silent loss    cut at 2\n")
 }
 
 type Offset = Int where 0 <= it <= 3
@@ -107,7 +108,13 @@ test "the summary shows the worst of each kind's trials" (made: List<Made>) {
       }
     }
 
-    row + [worst_label(of_kind)]
+    label = worst_label(of_kind)
+    row.push(label)
+    if of_kind.first_where(one => one.outcome.label == label) is some(first) {
+      row.push("{first.damage()}")
+    }
+
+    row
   })
 
   [_, table_text] = map_of(made).summary().split_text("\n\n").list() else panic("one table")

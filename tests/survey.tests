@@ -19,7 +19,7 @@ test "one bad bit costs one record if the reader skips it, and the rest if it st
   expect stopping.worst_loss(:flip_bit)?.counts.lost == 3
   expect stopping.worst_loss(:flip_bit)?.damage == Damage.flip_bit(0, 0)
   expect stopping.trials_at(2).map(trial => trial.extra_loss) == List.filled(8, 1)
-  expect stopping.worst_loss(:cut_tail) is none
+  expect stopping.worst_loss(:cut_tail) is none and stopping.worst_outcome(:cut_tail) is none
 }
 
 fn read_by_vote(bytes: [u8]) -> Reading<u8> {
@@ -135,4 +135,5 @@ test "several block sizes make one map, whatever their order and repeats" {
   map = survey(raw([1, 2, 3, 4, 5, 6, 7, 8]), read_raw, plan)
   expect map.trials.map(trial => "{trial.damage}").join(", ")
     == "zero 0..2, zero 0..3, zero 0..4, zero 2..4, zero 3..6, zero 4..6, zero 4..8, zero 6..8"
+  expect map.summary().lines()[2] == "No damage was lined up with records."
 }
