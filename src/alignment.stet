@@ -1,6 +1,6 @@
 // Lines up the records that a reader returned with the originals.
 
-import diff
+import ./changes { find_changes }
 import ./order { is_subsequence, match_front }
 
 // What became of an original record. The number is an index into the returned records.
@@ -23,10 +23,12 @@ pub fn Alignment.counts(self) -> Counts {
   claim result.originals() == @fates.size
   claim result.are_of(self)
 
+  intact = @fates.count(fate => fate is :intact(_))
+  altered = @fates.count(fate => fate is :altered(_))
   Counts {
-    intact: @fates.count(fate => fate is :intact(_)),
-    altered: @fates.count(fate => fate is :altered(_)),
-    lost: @fates.count(fate => fate is :lost),
+    intact,
+    altered,
+    lost: @fates.size - intact - altered,
     invented: @invented.size,
     moved: @moved.size,
   }
@@ -89,7 +91,7 @@ fn pair_as_subsequence<R: Equal>(originals: [R], returned: [R]) -> List<Pair>? {
 
 // Pairs equal records, in order. Among look-alikes, such as empty slots, a diff may see a loss and
 // an invention where records only changed in place, so pairing by position wins a tie.
-fn pair_around_changes<R: Key>(originals: [R], returned: [R]) -> List<Pair> {
+fn pair_around_changes<R: Key + Copy + Owned>(originals: [R], returned: [R]) -> List<Pair> {
   claim are_anchors(result, originals, returned)
 
   var by_position = List<Pair>()
@@ -107,11 +109,11 @@ fn pair_around_changes<R: Key>(originals: [R], returned: [R]) -> List<Pair> {
 }
 
 // `diff.items` has no claims, so each pair that it proposes is checked.
-fn pair_by_diff<R: Key>(originals: [R], returned: [R]) -> List<Pair> {
+fn pair_by_diff<R: Key + Copy + Owned>(originals: [R], returned: [R]) -> List<Pair> {
   claim are_anchors(result, originals, returned)
 
   var pairs = List<Pair>(), next = Pair { original: 0, returned: 0 }
-  for change in diff.items(originals, returned) {
+  for change in find_changes(originals, returned) {
     invariant every pair in pairs {
       pair.original < next.original and pair.returned < next.returned
     }

@@ -1,4 +1,4 @@
-import ./alignment { Alignment, Fate }
+import ./alignment { Counts, Fate }
 import ./damage { Damage }
 import ./span { Span }
 
@@ -16,18 +16,21 @@ pub data Sample<R: Owned> { encoding: List<u8>, records: List<R>, spans: List<Sp
 pub fn count_extra_loss<R: Key + Copy + Owned>(
   sample: Sample<R>,
   damage: Damage,
-  alignment: Alignment,
+  fates: [Fate],
+  counts: Counts,
 ) -> Size {
-  counts = alignment.counts()
   spans = sample.spans else return max(counts.loss() - 1, 0)
+  if counts.loss() == 0 { return 0 }
+  if counts.intact == 0 { return spans.count(span => not damage.hits(span)) }
+
   is_hit = spans.map(span => damage.hits(span))
-  (missing, excused) = count_missing(sample.records, is_hit, alignment.fates)
+  (missing, excused) = count_missing(sample.records, is_hit, fates)
   if excused == 0 or counts.altered + counts.invented + counts.moved > 0 {
     return missing - excused
   }
 
   var returned = List<R>()
-  for index, fate in alignment.fates {
+  for index, fate in fates {
     if fate is :intact(_) { returned.push(sample.records[index]) }
   }
 

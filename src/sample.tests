@@ -7,7 +7,12 @@ fn extra_loss(originals: Str, damage: Damage, returned: Str, has_spans: Bool = t
     sample.spans = List.filled_by(originals.size, at => Span { start: at, end: at + 1 })
   }
 
-  count_extra_loss(sample, damage, align(sample.records, returned.bytes))
+  extra_loss_of(sample, damage, returned)
+}
+
+fn extra_loss_of(sample: Sample<u8>, damage: Damage, returned: Str) -> Size {
+  alignment = align(sample.records, returned.bytes)
+  count_extra_loss(sample, damage, alignment.fates, alignment.counts())
 }
 
 expect extra_loss("abcd", :flip_bit(1, 0), "acd") == 0
@@ -32,7 +37,7 @@ test "the order of the records can rule that out" {
 test "the records that were hit needn't be neighbors" {
   spans = [0, 1, 2, 0, 3].map(start => Span { start, end: start + 1 })
   sample = Sample<u8> { encoding: "abca".bytes, records: "abcaa".bytes, spans }
-  expect count_extra_loss(sample, :flip_bit(0, 0), align(sample.records, "abc".bytes)) == 1
+  expect extra_loss_of(sample, :flip_bit(0, 0), "abc") == 1
 }
 
 test "without spans, every record after the first is extra" {

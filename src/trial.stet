@@ -30,9 +30,10 @@ pub fn judge<R: Key + Copy + Owned>(
   claim result.is_fair(sample.records) and result.trial.outcome is not :crashed
 
   alignment = align(sample.records, reading.records)
-  extra_loss = count_extra_loss(sample, damage, alignment)
+  counts = alignment.counts()
+  extra_loss = count_extra_loss(sample, damage, alignment.fates, counts)
   outcome = classify(sample.records, reading, alignment.fates, extra_loss)
-  trial = Trial { damage, outcome, counts: alignment.counts(), extra_loss }
+  trial = Trial { damage, outcome, counts, extra_loss }
   Examination { trial, reading, alignment }
 }
 

@@ -1,0 +1,54 @@
+// Diffs records, without hashing all of a long list where a few were just repeated or reordered.
+
+import diff { ItemChange }
+
+// A diff of up to this many records is the shortest. A longer one may not be.
+const most_rearranged = 512
+
+// The records that are diffed on each side of a change, so that a diff nearly always makes the same
+// choice among equal records as it would in the whole list.
+const context = 1000
+
+pub fn find_changes<R: Key + Copy + Owned>(originals: [R], returned: [R]) -> List<ItemChange> {
+  (front, back) = ends_to_skip(originals, returned) else return diff.items(originals, returned)
+  before_end = originals.size - back
+  after_end = returned.size - back
+
+  var changes = List.filled_by(front, at => ItemChange.same(at, at))
+  for change in diff.items(originals[front..before_end], returned[front..after_end]) {
+    changes.push(match change {
+      :same(before, after) => :same(front + before, front + after)
+      :removed(before) => :removed(front + before)
+      :added(after) => :added(front + after)
+    })
+  }
+
+  for at in 0..back { changes.push(:same(before_end + at, after_end + at)) }
+  changes
+}
+
+// How many equal records at the front and at the back a diff can leave out. That can change how it
+// breaks a tie, and so whether a missing record is called altered or lost. So it's only done where
+// none is missing, and any shortest diff gives the same counts.
+fn ends_to_skip<R: Key + Copy + Owned>(originals: [R], returned: [R]) -> (Size, Size)? {
+  if returned.size < originals.size { return none }
+
+  var front = 0, back = 0
+  while front < originals.size and originals[front] == returned[front] { front += 1 }
+  while front + back < originals.size
+      and originals[originals.size - 1 - back] == returned[returned.size - 1 - back] {
+    back += 1
+  }
+
+  before = originals[front..originals.size - back]
+  after = returned[front..returned.size - back]
+  if before.size + after.size > most_rearranged or not all_came_back(before, after) { return none }
+  (max(front - context, 0), max(back - context, 0))
+}
+
+fn all_came_back<R: Key + Copy + Owned>(originals: [R], returned: [R]) -> Bool {
+  var spare = Map<R, Int>()
+  for record in returned { spare.increment(record) }
+  for record in originals { spare.get_or_insert(record, 0) -= 1 }
+  spare.all((_, count) => count >= 0)
+}
