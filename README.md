@@ -1,8 +1,8 @@
 # damagemap
 What can one bad byte cost? This Stet package is for designers of logs and save formats. Give it a
-valid encoding, its records and your reader. It flips bits, zeroes, repeats and swaps blocks, and cuts
-off the tail, and then maps where the reader notices, recovers, loses extra records or silently
-returns wrong data.
+valid encoding, its records and your reader. It flips bits, zeroes, repeats and swaps blocks and whole
+records, and cuts off the tail, and then maps where the reader notices, recovers, loses extra records
+or silently returns wrong data.
 
 ## Start
 Add the package to your program:
@@ -115,6 +115,8 @@ Flips and cuts go by position.
 By default there are about nine trials for each byte and three for each frame, and each reads the whole encoding. With a simple
 reader of lines, 16 KiB took 4 seconds and 64 KiB took a minute. For more, set `span` or `stride`. It's far
 slower if one flip changes most of many look-alike records: 4,000 one-byte deltas took a minute.
+40,000 records in 1 MiB, with a block size and a stride of 4,096, took 2 to 8 seconds. Each further
+length of run adds up to three trials for each frame.
 
 **Limits** are optional too. By default, each call of the reader gets **2 seconds of CPU time and 256 MiB
 of memory**, in `survey` and in `examine`. A trial that goes over either is a crash, and the survey goes
@@ -196,13 +198,22 @@ warning while the outcome is `:flagged_corruption`.
 - Its damage changed the bytes. The rest of the damage that was listed for the plan is `excluded`, and
   wouldn't have changed them.
 
+**Of the damage that's listed for a plan:**
+- No act is listed twice.
+- Adding a block size or raising the longest run takes none of it away. That the trials then come out
+  the same is only tested.
+- Damage that's listed only because there are spans never starts or ends in the middle of one.
+- With a longest run of 0, the same acts are listed with spans as without.
+
 **Of a map:**
 - `regions()` and `regions_of(kind)` cover each byte once. A byte is untested exactly when no trial (of
   that kind) tested it. Otherwise its region shows the worst outcome of those that did, in the order
   above, and a loss that's no smaller than any of theirs.
 - `worst_loss` is a real trial of that kind, and no trial of that kind lost more.
+- `worst_outcome` is the first trial of that kind with its outcome, and no trial of that kind did worse.
 - `count` is 0 just if no trial had that outcome, and `trials_at` has just the trials that tested the byte.
-- The summary's cells for a kind have its worst loss and its worst outcome. Printing them is only tested.
+- The summary's cells for a kind have its worst loss, its worst outcome and the damage that showed that
+  outcome. Printing them is only tested.
 
 **Where the proofs stop.** They're about calls that return, and don't say that a survey succeeds. They
 start from the result of one private function, `call_isolated`, which runs the reader in a task of its
@@ -212,14 +223,14 @@ the claims about calls of the reader), and for the readers in this package. For 
 readers, it's the same code but not a checked proof.
 
 **Only tested:**
-- Against plain models: which damage a plan lists, and of which kind; how many losses are extra; whether
-  a missing record is called altered or lost; that a region is as long as it can be, and shows no larger
-  a loss than its trials; and the printed report.
+- Against plain models: which frames the spans make; which damage a plan lists, of which kind and in
+  what order; how many losses are extra; whether a missing record is called altered or lost; that a region
+  is as long as it can be, and shows no larger a loss than its trials; and the printed report.
 - By examples: that the reader's results and warnings get out of its task; that a panic, or going over
   the CPU or memory limit, is a crash; that a reader within its limits gets the same map as with none;
   that canceled work is `:interrupted`, and a reader that other work left no room for is
-  `:short_of_memory`; which records are moved; that good samples are accepted and bad ones refused; and
-  that the ranking is the one on this page.
+  `:short_of_memory`; which records are moved; that good samples and swaps are accepted and bad ones
+  refused; and that the ranking is the one on this page.
 
 **Checked at run time:** the sample and the ranges that you pass, the package's own indexes, and that
 the pairs which the `diff` library proposes are of equal records, in order.

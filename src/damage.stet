@@ -149,3 +149,17 @@ pub spec fn Damage.tests(self, byte: Int) -> Bool {
       first.start <= byte < first.end or second.start <= byte < second.end
   }
 }
+
+// Whether this damage treats some of the span's bytes differently from the others.
+pub spec fn Damage.splits(self, span: Span) -> Bool {
+  match self {
+    :flip_bit(offset, _) => span.start <= offset < span.end
+    :zero_block(block) | :repeat_block(block) =>
+      span.is_split_at(block.start) or span.is_split_at(block.end)
+    :swap_blocks(first, second) => span.is_split_at(first.start)
+      or span.is_split_at(first.end)
+      or span.is_split_at(second.start)
+      or span.is_split_at(second.end)
+    :cut_tail(offset) => span.is_split_at(offset)
+  }
+}

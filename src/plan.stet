@@ -1,7 +1,7 @@
 // Chooses the damage that a survey tries.
 
 import ./damage { Damage, Kind }
-import ./frames { find_frames }
+import ./frames { find_frames, split_none }
 import ./span { Span }
 
 pub type Positive = Int where it >= 1
@@ -26,23 +26,39 @@ pub data Plan {
 // Lists the damage for an encoding of `size` bytes whose records have these spans, by kind and then
 // by position, each act once.
 pub fn planned_damage(plan: Plan, size: Size, spans: [Span]) -> List<Damage> {
-  span = plan.span else Span { start: 0, end: size }
+  claim every damage: Damage {
+    result.has(damage) == any kind in plan.kinds {
+      plan.is_on_grid(kind, plan.range(size), damage)
+        or plan.is_of_run(kind, find_frames(spans, plan.range(size)), damage)
+    }
+  }
+
+  claim every at, damage in result { not result[..at].has(damage) }
+
+  span = plan.range(size)
   frames = find_frames(spans, span)
-  Kind.all
-    .filter(kind => plan.kinds.has(kind))
-    .flat_map(kind => damage_of_kind(plan, kind, span, frames))
+  var planned = List<Damage>()
+  for kind in Kind.all {
+    if not plan.kinds.has(kind) { continue }
+    planned.append(damage_on_grids(plan, kind, span))
+    planned.append(damage_to_runs(plan, kind, frames))
+  }
+
+  in_order(planned)
 }
 
-fn damage_of_kind(plan: Plan, kind: Kind, span: Span, frames: [Span]) -> List<Damage> {
-  var planned = widths(plan, kind).flat_map(width => damage_on_grid(kind, span, width, plan.stride))
-  planned.append(damage_to_runs(kind, frames, plan.longest_run, plan.stride))
-  planned.sort_by(damage => position(damage))
-  planned.dedup()
-  planned
+fn Plan.range(self, size: Size) -> Span { @span else Span { start: 0, end: size } }
+
+fn damage_on_grids(plan: Plan, kind: Kind, span: Span) -> List<Damage> {
+  claim every damage: Damage { result.has(damage) == plan.is_on_grid(kind, span, damage) }
+
+  widths(plan, kind).flat_map(width => damage_on_grid(kind, span, width, plan.stride))
 }
 
 // The sizes of the blocks that get this kind of damage, each once.
 fn widths(plan: Plan, kind: Kind) -> List<Positive> {
+  claim every width: Positive { result.has(width) == plan.has_width(kind, width) }
+
   if kind is :flip_bit | :cut_tail { return [1] }
   var sizes = plan.more_block_sizes + [plan.block_size]
   sizes.sort()
@@ -65,34 +81,50 @@ fn block_at(start: Size, width: Positive, span: Span) -> Span {
   Span { start, end: start + min(width, span.end - start) }
 }
 
-fn damage_to_runs(
-  kind: Kind,
-  frames: [Span],
-  longest_run: NonNegative,
-  stride: Positive,
-) -> List<Damage> {
-  // A longer run has the same first byte, so it would only repeat a cut.
-  longest = match kind {
+fn damage_to_runs(plan: Plan, kind: Kind, frames: [Span]) -> List<Damage> {
+  claim every damage: Damage { result.has(damage) == plan.is_of_run(kind, frames, damage) }
+
+  claim every span: Span {
+    if split_none(frames, [span]) {
+      every damage in result { not damage.splits(span) }
+    }
+  }
+
+  longest = longest_for(kind, plan.longest_run)
+  run_starts(frames, plan.stride).flat_map(first => damage_from(kind, frames, first, longest))
+}
+
+// The damage to the runs that start with the frame at `first`.
+fn damage_from(kind: Kind, frames: [Span], first: Size, longest: NonNegative) -> List<Damage> {
+  claim every damage: Damage {
+    result.has(damage) == is_from(kind, frames, first, longest, damage)
+  }
+
+  var planned = List<Damage>()
+  for length in 1..min(longest, frames.size - first) + 1 {
+    invariant every damage: Damage {
+      planned.has(damage) == is_from(kind, frames, first, length - 1, damage)
+    }
+
+    planned.append(damage_to_run(kind, frames, first, length))
+  }
+
+  planned
+}
+
+// A longer run has the same first byte, so it would only repeat a cut.
+fn longest_for(kind: Kind, longest_run: NonNegative) -> NonNegative {
+  match kind {
     :flip_bit => 0
     :cut_tail => min(longest_run, 1)
     :zero_block | :repeat_block | :swap_blocks => longest_run
   }
+}
 
-  var planned = List<Damage>()
-  for first in run_starts(frames, stride) {
-    for length in 1..=min(longest, frames.size - first) {
-      end = first + length
-      next = if length <= frames.size - end {
-        some(run_of(frames[end..end + length]))
-      } else {
-        none
-      }
-
-      planned.append(damage_to(kind, run_of(frames[first..end]), next))
-    }
-  }
-
-  planned
+fn damage_to_run(kind: Kind, frames: [Span], first: Size, length: Positive) -> List<Damage> {
+  end = first + length
+  next = if length <= frames.size - end { some(run_of(frames[end..end + length])) } else { none }
+  damage_to(kind, run_of(frames[first..end]), next)
 }
 
 // The indexes of the frames that the stride takes. Runs of every length start at the same ones, as
@@ -122,12 +154,86 @@ fn damage_to(kind: Kind, block: Span, next: Span?) -> List<Damage> {
   }
 }
 
-// Orders the acts of one kind. No two have the same position.
-fn position(damage: Damage) -> (Int, Int, Int, Int) {
+fn in_order(take planned: List<Damage>) -> List<Damage> {
+  claim every damage: Damage { result.has(damage) == (old planned).has(damage) }
+  claim every at, damage in result {
+    every earlier in 0..at { position(result[earlier]) < position(damage) }
+  }
+
+  planned.sort_by(damage => position(damage))
+  planned.dedup()
+  planned
+}
+
+// No two acts have the same position.
+fn position(damage: Damage) -> (Int, Int, Int, Int, Int) {
+  kind = Int(damage.kind())
   match damage {
-    :flip_bit(offset, bit) => (offset, bit, 0, 0)
-    :zero_block(block) | :repeat_block(block) => (block.start, block.end, 0, 0)
-    :swap_blocks(first, second) => (first.start, first.end, second.start, second.end)
-    :cut_tail(offset) => (offset, 0, 0, 0)
+    :flip_bit(offset, bit) => (kind, offset, bit, 0, 0)
+    :zero_block(block) | :repeat_block(block) => (kind, block.start, block.end, 0, 0)
+    :swap_blocks(first, second) => (kind, first.start, first.end, second.start, second.end)
+    :cut_tail(offset) => (kind, offset, 0, 0, 0)
+  }
+}
+
+// These four say where a plan's damage comes from, so that the lemmas below can compare plans. They
+// call the code that lays it out, which plan.tests checks against a plain model.
+spec fn Plan.has_width(self, kind: Kind, width: Int) -> Bool {
+  if kind is :flip_bit | :cut_tail { return width == 1 }
+  width == @block_size or any size in @more_block_sizes { size == width }
+}
+
+spec fn Plan.is_on_grid(self, kind: Kind, span: Span, damage: Damage) -> Bool {
+  any width: Positive {
+    @has_width(kind, width) and damage_on_grid(kind, span, width, @stride).has(damage)
+  }
+}
+
+spec fn Plan.is_of_run(self, kind: Kind, frames: [Span], damage: Damage) -> Bool {
+  require frames.size <= 1 << 48
+
+  any first in run_starts(frames, @stride) {
+    is_from(kind, frames, first, longest_for(kind, @longest_run), damage)
+  }
+}
+
+spec fn is_from(kind: Kind, frames: [Span], first: Size, longest: Int, damage: Damage) -> Bool {
+  require frames.size <= 1 << 48
+
+  any length in 1..=longest {
+    first + length <= frames.size and damage_to_run(kind, frames, first, length).has(damage)
+  }
+}
+
+// More block sizes and longer runs take no damage away.
+pub proof fn widening_keeps_damage(plan: Plan, wider: Plan, size: Size, spans: [Span]) {
+  require wider.kinds == plan.kinds, wider.span == plan.span, wider.stride == plan.stride
+  require wider.longest_run >= plan.longest_run
+  require every width in plan.more_block_sizes + [plan.block_size] {
+    width == wider.block_size or wider.more_block_sizes.has(width)
+  }
+
+  claim if planned_damage(plan, size, spans) returns before
+      and planned_damage(wider, size, spans) returns after {
+    every damage in before { after.has(damage) }
+  }
+}
+
+// The damage that's only there because of the spans splits none of them.
+pub proof fn runs_split_no_span(plan: Plan, size: Size, spans: [Span]) {
+  claim if planned_damage(plan, size, spans) returns all
+      and planned_damage(plan, size, []) returns on_grid {
+    every damage in all {
+      on_grid.has(damage) or every span in spans { not damage.splits(span) }
+    }
+  }
+}
+
+// With a longest run of 0, spans make no difference to which damage is listed.
+pub proof fn runs_can_be_turned_off(plan: Plan, size: Size, spans: [Span]) {
+  require plan.longest_run == 0
+  claim if planned_damage(plan, size, spans) returns all
+      and planned_damage(plan, size, []) returns on_grid {
+    every damage: Damage { all.has(damage) == on_grid.has(damage) }
   }
 }

@@ -14,3 +14,6 @@ pub fn Span.overlaps(self, other: Span) -> Bool { max(@start, other.start) < min
 
 // Whether one ends before the other starts, or just where it does.
 pub fn Span.is_apart_from(self, other: Span) -> Bool { @end <= other.start or other.end <= @start }
+
+// Whether the span has bytes on both sides of this boundary.
+pub spec fn Span.is_split_at(self, boundary: Int) -> Bool { @start < boundary < @end }
