@@ -112,11 +112,11 @@ Damage of the same kind to the same ranges is tried or excluded once, however ma
 and exclusions go by kind, then by where the first block starts and ends, and then likewise for the second.
 Flips and cuts go by position.
 
-By default there are about nine trials for each byte and three for each frame, and each reads the whole encoding. With a simple
-reader of lines, 16 KiB took 4 seconds and 64 KiB took a minute. For more, set `span` or `stride`. It's far
-slower if one flip changes most of many look-alike records: 4,000 one-byte deltas took a minute.
-40,000 records in 1 MiB, with a block size and a stride of 4,096, took 2 to 8 seconds. Each further
-length of run adds up to three trials for each frame.
+By default there are about nine trials for each byte, and each reads the whole encoding. Each length of run
+adds about three for each frame. With a simple reader of lines, 16 KiB took 4 seconds and 64 KiB took a
+minute. For more, set `span` or `stride`: 40,000 records in 1 MiB, with a block size and a stride of 4,096,
+took 2 to 8 seconds. It's far slower if one flip changes most of many look-alike records: 4,000 one-byte
+deltas took a minute.
 
 **Limits** are optional too. By default, each call of the reader gets **2 seconds of CPU time and 256 MiB
 of memory**, in `survey` and in `examine`. A trial that goes over either is a crash, and the survey goes
