@@ -1,14 +1,18 @@
 # Notes
 
 ## Open questions
-None.
+- **Should a sector that was only partly tested be shown whole?** The ticket for sectors says that a sector
+  shows the worst of the trials that tested any of its bytes. Shown whole, it would give an outcome to
+  bytes that no trial tested, against rule 4 and SPEC.md. So rule 4 is kept: the sector's tested bytes show
+  its worst, and the others stay untested. The price is that a region can start or end inside a sector, and
+  that a survey with a stride gets no shorter by sector. Showing it whole needs an exception to rule 4.
 
 ## Rules that must always hold
 1. A changed or invented record that comes back without a warning is always called silent corruption,
    as far as values can show it (see the first of the other rules).
 2. In each trial, every original record is counted once: as intact, altered or lost.
 3. Damage that leaves the bytes unchanged is never counted as a trial.
-4. A range that no trial tested stays marked untested.
+4. A range that no trial tested stays marked untested, even inside a sector whose other bytes were tested.
 5. The map and the worst losses never make a format look safer than one of its trials showed.
 6. A reader that returns only true records, in order, is never accused of corruption.
 7. Unless the caller passes limits, no damage can make the reader compute forever or use up the
@@ -20,6 +24,8 @@ None.
 12. With a longest run of 0 and one block size, a survey has just the flips, the cuts and that size's
     blocks, as it did before there were frames.
 13. Damage of the same kind to the same ranges is tried or excluded once, however many ways lead to it.
+14. By sector, no byte shows a better outcome or a smaller loss than a trial that tested it.
+15. By sector, each byte is in exactly one region.
 
 ## Other rules
 - Readers don't have to say which bytes a record came from. Records are compared by value, so one that's
@@ -48,6 +54,9 @@ None.
 - If a record is changed in its own place to equal another, a warning about that other doesn't cover it.
 - Of equal records, the lost ones are taken to be those that the damage hit. If only true records come
   back, in order, that's done just as far as their order allows.
+- Sectors are counted from byte 0, even if the plan's range starts elsewhere.
+- By sector, untested bytes that touch make one region, even across a sector's edge. Tested bytes on either
+  side of them are separate regions, even if they show the same.
 - Of trials with equal losses, the first is the worst.
 - A survey or an examination that's canceled fails with `:interrupted`, whether its reader then returns,
   fails or panics. There's no partial map.
