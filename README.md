@@ -158,6 +158,7 @@ Each trial has one outcome. From best to worst:
 | Member | What it gives |
 |-|-|
 | `regions()`, `regions_of(kind)` | Byte ranges, each with its `worst` outcome and loss, or none if it's untested |
+| `sector_regions(size)`, `sector_regions_of(kind, size)` | The regions by sector (see below) |
 | `worst_loss(kind)` | The trial of that kind with the largest loss |
 | `worst_outcome(kind)` | The first trial of that kind that had its worst outcome, or none if it's untested |
 | `count(outcome)` | A number of trials, as in `expect map.count(:silent_corruption) == 0` |
@@ -178,6 +179,20 @@ for the second, and the trial shows a loss, not corruption. Records with few val
 bytes, often pass for each other, which makes losses look smaller. Long, unrelated records are best.
 And if two equal records come back, just one with a warning, the alignment may blame the one with no
 warning while the outcome is `:flagged_corruption`.
+
+## By sector
+Disks fail by the sector, and a log's regions can change at every record. So you can read a map in sectors of
+any size from 1 byte up, without surveying again, as in `map.sector_regions_of(:cut_tail, 512)`.
+
+- Sectors are counted from byte 0 of the encoding, whatever the plan's `span`. The last may be short.
+- A sector shows the worst outcome and the largest loss of the trials that tested any of its bytes. The two
+  may come from different trials.
+- A trial that tested bytes in several sectors counts in each. A cut counts only at the first byte that it
+  removes. No new damage is tried, so to zero whole sectors, make their size one of the plan's block sizes.
+- Neighbors make one region if they show the same outcome and the same loss. `regions()` goes by the
+  outcome alone, so sectors of 1 byte can give more regions than it does.
+- **Untested bytes stay untested,** even if the rest of their sector was tested, since they could do worse.
+  So a `span`, a `stride` or excluded damage can make a region start or end inside a sector.
 
 ## What's proved
 **Of every trial that `survey` or `examine` returns:**

@@ -1,5 +1,6 @@
 import damagemap { DamageMap, Kind, Plan }
 import system { FakeLog, FakeStdout }
+import ../tests/formats { described }
 
 test "numbering the entries ends silent corruption and extra loss, but a cut can still be missed" {
   var stdout = FakeStdout.new()
@@ -52,4 +53,29 @@ test "blocks that happen to line up with frames still find it" {
   found = examine(plain_log(), read_plain, trial.damage) else panic("a trial changes the bytes")
   expect found.reading.records.join(", ")
     .starts_with("open ann, pay 125, open ann, pay 125, open bob")
+}
+
+test "the plain log's cuts, by sector" {
+  expect described(survey(plain_log(), read_plain).sector_regions_of(:cut_tail, 16))
+    == "0..16 silent loss 6, 16..32 silent loss 5, 32..48 silent loss 4, 48..64 silent loss 3, "
+      + "64..77 noticed 1"
+}
+
+test "all of the plain log's damage, by sector" {
+  expect described(survey(plain_log(), read_plain).sector_regions(16))
+    == "0..32 silent corruption 6, 32..48 silent corruption 5, 48..64 silent corruption 4, "
+      + "64..77 silent corruption 3"
+}
+
+test "sectors of one byte part the losses that plain regions join" {
+  map = survey(plain_log(), read_plain)
+  expect described(map.sector_regions_of(:flip_bit, 1))
+    == "0..13 extra loss 6, 13..25 extra loss 5, 25..38 extra loss 4, 38..49 extra loss 3, "
+      + "49..63 extra loss 2, 63..77 noticed 1"
+  expect described(map.regions_of(:flip_bit)) == "0..63 extra loss 6, 63..77 noticed 1"
+}
+
+test "a sector's worst outcome and largest loss can come from different repeats" {
+  expect described(survey(plain_log(), read_plain).sector_regions_of(:repeat_block, 32))
+    == "0..32 silent corruption 5, 32..64 silent corruption 3, 64..77 silent corruption 0"
 }

@@ -2,8 +2,10 @@
 
 import ./damage { Damage, Kind }
 import ./outcome { Outcome }
+import ./plan { Positive }
 import ./regions { Region, find_regions, is_honest_map }
 import ./report
+import ./sectors { find_sector_regions }
 import ./trial { Trial }
 
 // - `size`: the encoding's size in bytes.
@@ -37,6 +39,17 @@ pub fn DamageMap.regions_of(self, kind: Kind) -> List<Region> {
   claim is_honest_map(result, @trials.filter(trial => trial.damage.kind() == kind), @size)
 
   find_regions(@trials_of(kind), @size)
+}
+
+// The regions by sector. Each tested byte shows the worst outcome and the largest loss of the
+// trials that tested any byte of its sector. The other bytes stay untested.
+pub fn DamageMap.sector_regions(self, sector_size: Positive) -> List<Region> {
+  find_sector_regions(@trials, @size, sector_size)
+}
+
+// The same, for one kind of damage.
+pub fn DamageMap.sector_regions_of(self, kind: Kind, sector_size: Positive) -> List<Region> {
+  find_sector_regions(@trials_of(kind), @size, sector_size)
 }
 
 // How many trials had this outcome.

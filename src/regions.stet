@@ -17,7 +17,8 @@ pub fn find_regions(trials: [Trial], size: Size) -> List<Region> {
   merge(worst_by_byte(trials, size))
 }
 
-fn worst_by_byte(trials: [Trial], size: Size) -> List<Worst?> {
+// The worst of the trials that tested each byte, or none if no trial did.
+pub fn worst_by_byte(trials: [Trial], size: Size) -> List<Worst?> {
   claim result.size == size
   claim every offset in 0..size { is_honest(result[offset], trials, offset) }
 
@@ -73,7 +74,7 @@ fn region_from(by_byte: [Worst?], start: Size) -> Region {
   Region { span: Span { start, end }, worst }
 }
 
-fn worse(so_far: Worst?, found: Worst) -> Worst {
+pub fn worse(so_far: Worst?, found: Worst) -> Worst {
   known = so_far else return found
   outcome = if found.outcome.severity() > known.outcome.severity() {
     found.outcome

@@ -1,8 +1,17 @@
 // Tiny formats whose records are bytes, and whose maps can be worked out by hand.
 
-import damagemap { Reading, Sample, Span }
+import damagemap { Reading, Region, Sample, Span }
 
 pub fn span(start: Size, end: Size) -> Span { Span { start, end } }
+
+pub fn described(regions: [Region]) -> Text {
+  regions
+    .map(region => match region.worst {
+      some(worst) => "{region.span} {worst.outcome.label} {worst.loss}"
+      none => "{region.span} untested"
+    })
+    .join(", ")
+}
 
 // Each record is stored as it is.
 pub fn raw(records: [u8]) -> Sample<u8> { Sample { encoding: records, records } }

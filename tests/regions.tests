@@ -1,14 +1,5 @@
-import damagemap { Plan, Region, Span, survey }
-import ./formats { checked, raw, read_raw, read_skipping, read_until_error }
-
-fn described(regions: [Region]) -> Text {
-  regions
-    .map(region => match region.worst {
-      some(worst) => "{region.span} {worst.outcome.label} {worst.loss}"
-      none => "{region.span} untested"
-    })
-    .join(", ")
-}
+import damagemap { Plan, Span, survey }
+import ./formats { checked, described, raw, read_raw, read_skipping, read_until_error }
 
 expect survey(raw(""), read_raw).regions() == []
 expect described(survey(raw("ab"), read_raw, Plan { kinds: [] }).regions()) == "0..2 untested"
