@@ -165,6 +165,7 @@ Each trial has one outcome. From best to worst:
 | `trials`, `trials_of(kind)`, `trials_at(offset)` | Trials, each with its `damage`, `outcome`, `counts` and `extra_loss` |
 | `excluded` | The damage that would have changed nothing |
 | `"{map}"`, `summary()` | The report above, or just its first table |
+| `sector_report(size)` | The report, with the regions by sector in its second table |
 
 To look into a trial, call `examine(sample, reader, trial.damage)`. It returns the `reading`, and an
 `alignment` that says whether each original is intact, altered or lost.
@@ -193,6 +194,17 @@ any size from 1 byte up, without surveying again, as in `map.sector_regions_of(:
   outcome alone, so sectors of 1 byte can give more regions than it does.
 - **Untested bytes stay untested,** even if the rest of their sector was tested, since they could do worse.
   So a `span`, a `stride` or excluded damage can make a region start or end inside a sector.
+
+`map.sector_report(4096)` has the usual summary and then, for the demo's plain log:
+```text
+In sectors of 4,096 bytes
+damage          bytes  worst outcome      worst loss
+flip a bit      0..77  extra loss                  6
+zero a block    0..77  extra loss                  6
+repeat a block  0..77  silent corruption           5
+swap blocks     0..77  silent corruption           6
+cut the tail    0..77  silent loss                 6
+```
 
 ## What's proved
 **Of every trial that `survey` or `examine` returns:**

@@ -79,3 +79,18 @@ test "a sector's worst outcome and largest loss can come from different repeats"
   expect described(survey(plain_log(), read_plain).sector_regions_of(:repeat_block, 32))
     == "0..32 silent corruption 5, 32..64 silent corruption 3, 64..77 silent corruption 0"
 }
+
+test "the plain log's report, by sector" {
+  map = survey(plain_log(), read_plain)
+  expect map.sector_report(4096) == """
+    {map.summary()}
+    In sectors of 4,096 bytes
+    damage          bytes  worst outcome      worst loss
+    flip a bit      0..77  extra loss                  6
+    zero a block    0..77  extra loss                  6
+    repeat a block  0..77  silent corruption           5
+    swap blocks     0..77  silent corruption           6
+    cut the tail    0..77  silent loss                 6
+
+    """
+}

@@ -27,6 +27,11 @@ pub DamageMap is Shown {
 // The first part of the map's text, which has the worst that each kind of damage did.
 pub fn DamageMap.summary(self) -> Text { report.summary(self) }
 
+// The map's text, with the regions by sector in its second table.
+pub fn DamageMap.sector_report(self, sector_size: Positive) -> Text {
+  report.sector_report(self, sector_size)
+}
+
 // The worst outcome in each range of bytes, from the first byte to the last.
 pub fn DamageMap.regions(self) -> List<Region> {
   claim is_honest_map(result, @trials, @size)

@@ -3,6 +3,8 @@
 import unicode { format_table }
 import ./damage { Kind }
 import ./map { DamageMap }
+import ./plan { Positive }
+import ./regions { Region }
 
 // A table with a row for each kind of damage.
 pub fn summary(map: DamageMap) -> Text {
@@ -47,9 +49,19 @@ fn summary_row(map: DamageMap, kind: Kind) -> List<Text> {
 
 // The summary, and then the regions for each kind of damage.
 pub fn full_report(map: DamageMap) -> Text {
+  "{summary(map)}\n{region_table(kind => map.regions_of(kind))}"
+}
+
+// The same, with the regions by sector.
+pub fn sector_report(map: DamageMap, sector_size: Positive) -> Text {
+  by_sector = region_table(kind => map.sector_regions_of(kind, sector_size))
+  "{summary(map)}\nIn sectors of {sector_size.with_noun("byte", "bytes")}\n{by_sector}"
+}
+
+fn region_table(regions_of: fn(Kind) -> List<Region>) -> Text {
   var rows: List<List<Text>> = [["damage", "bytes", "worst outcome", "worst loss"]]
   for kind in Kind.all {
-    for index, region in map.regions_of(kind) {
+    for index, region in regions_of(kind) {
       heading = if index == 0 { kind.label } else { "" }
       rows.push(match region.worst {
         some(worst) => [heading, "{region.span}", worst.outcome.label, "{worst.loss}"]
@@ -58,5 +70,5 @@ pub fn full_report(map: DamageMap) -> Text {
     }
   }
 
-  "{summary(map)}\n{format_table(rows, [:left, :left, :left, :right])}"
+  format_table(rows, [:left, :left, :left, :right])
 }

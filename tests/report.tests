@@ -27,6 +27,31 @@ test "a report shows the worst losses, the regions and what wasn't tested" {
     """
 }
 
+test "a report by sector names their size, and still shows what wasn't tested" {
+  map = survey(raw("a\0b"), read_raw, Plan { kinds: [:zero_block, :cut_tail], block_size: 1 })
+  expect map.sector_report(2) == """
+    {map.summary()}
+    In sectors of 2 bytes
+    damage          bytes  worst outcome      worst loss
+    flip a bit      0..3   untested
+    zero a block    0..1   silent corruption           1
+                    1..2   untested
+                    2..3   silent corruption           1
+    repeat a block  0..3   untested
+    swap blocks     0..3   untested
+    cut the tail    0..2   silent loss                 3
+                    2..3   silent loss                 1
+
+    """
+  expect map.sector_report(1).contains("\n\nIn sectors of 1 byte\ndamage  ")
+}
+
+test "an empty encoding's report by sector has no regions" {
+  map = survey(raw(""), read_raw)
+  expect map.sector_report(512)
+    == "{map.summary()}\nIn sectors of 512 bytes\ndamage  bytes  worst outcome  worst loss\n"
+}
+
 expect survey(checked("a"), read_skipping).summary().starts_with("1 record in 2 bytes\n\ndamage")
 
 // Splits a table into cells, which are at least two spaces apart. Empty cells and the heading are
