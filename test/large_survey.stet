@@ -1,7 +1,7 @@
 // Surveys 40,000 records in about 1 MiB, with a checksum on each and no sequence numbers.
 
 import crc
-import damagemap { Kind, Plan, Reading, Sample, Span, survey }
+import damagemap { DamageMap, Kind, Plan, Reading, Region, Sample, Span, Worst, survey }
 
 const frame_size = 26
 
@@ -45,5 +45,24 @@ fn main() {
         panic("one record is replayed or moved, and none is lost")
       }
     }
+  }
+
+  check_sectors(map)
+}
+
+fn check_sectors(map: DamageMap) {
+  // Each block has a replayed frame. Each is also zeroed, and the reader then refuses every record.
+  worst = Worst { outcome: :silent_corruption, loss: 40_000 }
+  if map.sector_regions(4096) != [Region { span: Span { start: 0, end: map.size }, worst }] {
+    panic("every sector shows the worst of its trials")
+  }
+
+  for sector_size in [1, 512, 4096, map.size] {
+    flips = map.sector_regions_of(:flip_bit, sector_size)
+    if flips.filter(region => region.worst is not none).sum(region => region.span.size()) != 254 {
+      panic("only the flipped bytes are shown as tested")
+    }
+
+    if map.sector_report(sector_size).count("..") < flips.size { panic("the regions are printed") }
   }
 }
