@@ -236,6 +236,10 @@ cut the tail    0..77  silent loss                 6
 - `regions()` and `regions_of(kind)` cover each byte once. A byte is untested exactly when no trial (of
   that kind) tested it. Otherwise its region shows the worst outcome of those that did, in the order
   above, and a loss that's no smaller than any of theirs.
+- `sector_regions` and `sector_regions_of` put each byte in exactly one region, in order, for any sector size.
+  A byte is untested exactly when no trial (of that kind) tested it, and never shows a better outcome or a
+  smaller loss than one that did. A tested byte shows exactly the worst outcome and the largest loss of those
+  that tested any byte of its sector. No region is empty, and no two neighbors show the same.
 - `worst_loss` is a real trial of that kind, and no trial of that kind lost more.
 - `worst_outcome` is the first trial of that kind with its outcome, and no trial of that kind did worse.
 - `count` is 0 just if no trial had that outcome, and `trials_at` has just the trials that tested the byte.
@@ -252,11 +256,11 @@ readers, it's the same code but not a checked proof.
 **Only tested:**
 - Against plain models: which frames the spans make; which damage a plan lists, of which kind and in
   what order; how many losses are extra; whether a missing record is called altered or lost; that a region
-  is as long as it can be, and shows no larger a loss than its trials; and the printed report.
-- By examples: that the reader's results and warnings get out of its task; that a panic, or going over
-  the CPU or memory limit, is a crash; that a reader within its limits gets the same map as with none;
-  that canceled work is `:interrupted`, and a reader that other work left no room for is
-  `:short_of_memory`; which records are moved; that good samples and swaps are accepted and bad ones
+  of `regions()` is as long as it can be, and shows no larger a loss than its trials; and the printed report.
+- By examples: the printed report by sector; that the reader's results and warnings get out of its task;
+  that a panic, or going over the CPU or memory limit, is a crash; that a reader within its limits gets the
+  same map as with none; that canceled work is `:interrupted`, and a reader that other work left no room
+  for is `:short_of_memory`; which records are moved; that good samples and swaps are accepted and bad ones
   refused; and that the ranking is the one on this page.
 
 **Checked at run time:** the sample and the ranges that you pass, the package's own indexes, and that

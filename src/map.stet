@@ -5,7 +5,7 @@ import ./outcome { Outcome }
 import ./plan { Positive }
 import ./regions { Region, find_regions, is_honest_map }
 import ./report
-import ./sectors { find_sector_regions }
+import ./sectors { are_distinct, find_sector_regions, hides_nothing, shows_sectors }
 import ./trial { Trial }
 
 // - `size`: the encoding's size in bytes.
@@ -49,11 +49,19 @@ pub fn DamageMap.regions_of(self, kind: Kind) -> List<Region> {
 // The regions by sector. Each tested byte shows the worst outcome and the largest loss of the
 // trials that tested any byte of its sector. The other bytes stay untested.
 pub fn DamageMap.sector_regions(self, sector_size: Positive) -> List<Region> {
+  claim hides_nothing(result, @trials, @size)
+  claim shows_sectors(result, @trials, sector_size) and are_distinct(result)
+
   find_sector_regions(@trials, @size, sector_size)
 }
 
 // The same, for one kind of damage.
 pub fn DamageMap.sector_regions_of(self, kind: Kind, sector_size: Positive) -> List<Region> {
+  spec of_kind = @trials.filter(trial => trial.damage.kind() == kind)
+
+  claim hides_nothing(result, of_kind, @size)
+  claim shows_sectors(result, of_kind, sector_size) and are_distinct(result)
+
   find_sector_regions(@trials_of(kind), @size, sector_size)
 }
 

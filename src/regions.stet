@@ -20,11 +20,19 @@ pub fn find_regions(trials: [Trial], size: Size) -> List<Region> {
 // The worst of the trials that tested each byte, or none if no trial did.
 pub fn worst_by_byte(trials: [Trial], size: Size) -> List<Worst?> {
   claim result.size == size
+  claim every trial in trials {
+    every byte: Int {
+      if trial.damage.tests(byte) { byte < size }
+    }
+  }
+
   claim every offset in 0..size { is_honest(result[offset], trials, offset) }
+  claim every offset in 0..size { has_real_loss(result[offset], trials, offset) }
 
   var by_byte = List<Worst?>.filled(size, none)
   for index, trial in trials {
     invariant every offset in 0..size { is_honest(by_byte[offset], trials[..index], offset) }
+    invariant every offset in 0..size { has_real_loss(by_byte[offset], trials[..index], offset) }
 
     found = Worst { outcome: trial.outcome, loss: trial.counts.loss() }
     [first, second] = trial.damage.sites()
@@ -93,7 +101,7 @@ pub spec fn is_honest_map(regions: [Region], trials: [Trial], size: Int) -> Bool
 }
 
 // Each byte is in exactly one region.
-spec fn covers(regions: [Region], size: Int) -> Bool {
+pub spec fn covers(regions: [Region], size: Int) -> Bool {
   if regions.size == 0 { return size == 0 }
   regions[0].span.start == 0
     and regions[regions.size - 1].span.end == size
@@ -113,6 +121,13 @@ spec fn is_honest(worst: Worst?, trials: [Trial], offset: Int) -> Bool {
         and shown.outcome.rank() >= trial.outcome.rank()
         and shown.loss >= trial.counts.altered + trial.counts.lost
     }
+  }
+}
+
+// Any loss that the byte shows is that of a trial that tested it.
+spec fn has_real_loss(worst: Worst?, trials: [Trial], offset: Int) -> Bool {
+  worst is none or any trial in trials {
+    trial.damage.tests(offset) and worst?.loss == trial.counts.altered + trial.counts.lost
   }
 }
 
