@@ -32,7 +32,6 @@ pub fn worst_by_byte(trials: [Trial], size: Size) -> List<Worst?> {
   var by_byte = List<Worst?>.filled(size, none)
   for index, trial in trials {
     invariant every offset in 0..size { is_honest(by_byte[offset], trials[..index], offset) }
-    invariant every offset in 0..size { has_real_loss(by_byte[offset], trials[..index], offset) }
 
     found = Worst { outcome: trial.outcome, loss: trial.counts.loss() }
     [first, second] = trial.damage.sites()

@@ -26,10 +26,6 @@ fn worst_by_sector(by_byte: [Worst?], sector_size: Positive) -> List<Worst?> {
 
   var by_sector = List<Worst?>.filled(by_byte.size.ceil_div(sector_size), none)
   for offset, worst in by_byte {
-    invariant every sector, so_far in by_sector {
-      sums_up(so_far, by_byte[..offset], sector, sector_size)
-    }
-
     sector = offset / sector_size
     if worst is some(found) { by_sector[sector] = worse(by_sector[sector], found) }
   }
@@ -86,16 +82,18 @@ pub spec fn are_distinct(regions: [Region]) -> Bool {
 }
 
 spec fn is_worst_of(shown: Worst, trials: [Trial], sector: Int, sector_size: Positive) -> Bool {
-  (every trial in trials {
+  has_outcome = any trial in trials {
+    tests_sector(trial, sector, sector_size) and shown.outcome == trial.outcome
+  }
+
+  has_loss = any trial in trials {
+    tests_sector(trial, sector, sector_size)
+      and shown.loss == trial.counts.altered + trial.counts.lost
+  }
+
+  has_outcome and has_loss and every trial in trials {
     if tests_sector(trial, sector, sector_size) { is_no_better(shown, trial) }
-  })
-    and (any trial in trials {
-      tests_sector(trial, sector, sector_size) and shown.outcome == trial.outcome
-    })
-    and any trial in trials {
-      tests_sector(trial, sector, sector_size)
-        and shown.loss == trial.counts.altered + trial.counts.lost
-    }
+  }
 }
 
 spec fn tests_sector(trial: Trial, sector: Int, sector_size: Positive) -> Bool {
@@ -110,12 +108,12 @@ spec fn is_no_better(worst: Worst?, trial: Trial) -> Bool {
 
 // `worst` has the worst outcome and the largest loss of this sector's bytes.
 spec fn sums_up(worst: Worst?, by_byte: [Worst?], sector: Int, sector_size: Positive) -> Bool {
-  is_real = worst is none
-    or (any at, byte in by_byte {
-      at / sector_size == sector and byte?.outcome == worst?.outcome
-    }) and (any at, byte in by_byte { at / sector_size == sector and byte?.loss == worst?.loss })
+  has_outcome = any at, byte in by_byte {
+    at / sector_size == sector and byte?.outcome == worst?.outcome
+  }
 
-  is_real and every at, byte in by_byte {
+  has_loss = any at, byte in by_byte { at / sector_size == sector and byte?.loss == worst?.loss }
+  (worst is none or (has_outcome and has_loss)) and every at, byte in by_byte {
     if at / sector_size == sector and byte is some(found) {
       worst is some(shown)
         and shown.outcome.rank() >= found.outcome.rank()
