@@ -207,18 +207,23 @@ cut the tail    0..77  silent loss                 6
 ```
 
 ## What's proved
+All of this goes by the records' values. A changed record that equals another original can pass for that
+one, and the trial can then show a better outcome or a smaller loss than it should.
+
 **Of every trial that `survey` or `examine` returns:**
-- It's judged by what the reader returned for that trial's damaged bytes. It's `:crashed` just if that
+- It's judged by what the reader returned for that trial's damaged bytes. It's `:crashed` exactly when that
   call was reported as a crash, and then every record is lost.
-- Otherwise it's silent corruption if the records that were returned as good aren't the originals in
-  order, with perhaps some left out. So one that equals no original always makes it so.
+- It's silent corruption if a record that was returned as good equals no original. More widely, it's silent
+  corruption unless those records are the originals in order, perhaps with some left out.
   `add_suspect` covers just its own record, `suspect_all` covers all, and `add_error` covers none.
-- It's silent corruption in just one other case: an original is altered, and the record at the same
-  index has no warning. That's proved of the alignment that `examine` shows. For `survey`, which runs
-  the same code, it's only tested.
+- A warning about one record shouldn't cover another that was changed to equal it. Only part of that is
+  proved: it's silent corruption if the alignment calls an original altered, and pairs it with a record that
+  has the same index and no warning. The alignment can miss such a change (see REVIEWS.md). This part is
+  proved for `examine`, and only tested for `survey`, which runs the same code.
+- Nothing else is called silent corruption. The other outcomes mean what the table above says, but counting
+  the extra losses, which tells `:noticed` from `:extra_loss`, is only tested.
 - A reader that returns only true records, in order, is never accused of corruption, and none of its
   records is counted as altered, invented or moved.
-- The other outcomes mean what the table above says, given the trial's count of extra losses.
 - Each original is counted once. An intact one came back equal, and an altered one has a different
   record in its stead. Each returned record stands for one original, or else is invented. An original
   is only altered or lost if every equal record that came back stands for another, intact one.
@@ -232,7 +237,8 @@ cut the tail    0..77  silent loss                 6
 - Damage that's listed only because there are spans never starts or ends in the middle of one.
 - With a longest run of 0, the same acts are listed with spans as without.
 
-**Of a map:**
+**Of a map,** where a flip tests its byte, a cut tests the first byte that it removes, and other damage tests
+every byte of its blocks:
 - `regions()` and `regions_of(kind)` cover each byte once. A byte is untested exactly when no trial (of
   that kind) tested it. Otherwise its region shows the worst outcome of those that did, in the order
   above, and a loss that's no smaller than any of theirs.
@@ -242,16 +248,17 @@ cut the tail    0..77  silent loss                 6
   that tested any byte of its sector. No region is empty, and no two neighbors show the same.
 - `worst_loss` is a real trial of that kind, and no trial of that kind lost more.
 - `worst_outcome` is the first trial of that kind with its outcome, and no trial of that kind did worse.
-- `count` is 0 just if no trial had that outcome, and `trials_at` has just the trials that tested the byte.
+- `count` is 0 exactly when no trial had that outcome, and `trials_at` has just the trials that tested the byte.
 - The summary's cells for a kind have its worst loss, its worst outcome and the damage that showed that
   outcome. Printing them is only tested.
 
-**Where the proofs stop.** They're about calls that return, and don't say that a survey succeeds. They
-start from the result of one private function, `call_isolated`, which runs the reader in a task of its
-own. It's proved to be given your limits, or the defaults above if you pass none, and what it does with
-them is only tested. Generic code is proved for Text records, or else for Int (some of `Reading`, and
-the claims about calls of the reader), and for the readers in this package. For your own types and
-readers, it's the same code but not a checked proof.
+**Where the proofs stop:**
+- They're about calls that return. They don't say that a survey succeeds, or how much time or memory it takes.
+- The function that runs the reader in a task of its own is proved to be given your limits, or the defaults
+  if you pass none. That it enforces them is only tested. They limit the reader alone, and not the work of
+  judging what it returns, which can take gigabytes if damage makes it return many millions of records.
+- Generic code is proved for the readers in this package, and for Text records, or in places Int. For your
+  own types and readers, it's the same code but not a checked proof.
 
 **Only tested:**
 - Against plain models: which frames the spans make; which damage a plan lists, of which kind and in
