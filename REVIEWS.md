@@ -54,3 +54,48 @@ I found three bugs, none in the map by sector.
   enclosing task's memory limit gives a crash, as README.md says.
 - 800,000 random readings of look-alike records that warn about all of a damaged stretch. None was called
   silent corruption.
+
+## 2027-01-09, of 3cd1755
+A second review of the same code, again through a caller that isn't committed. I looked where the first
+didn't, and found one more bug. The three above are still open.
+
+### Bugs, worst first
+**1. A reader that warns about every wrong record is accused of silent corruption, if many change at once.**
+- Input: two pages of 1,024 bytes, each with 1,020 one-byte deltas and then their little-endian CRC-32. Delta
+  `i`, from 0 and across both pages, is `1 + i * i % 1009 % 3`. The 2,040 records are the running totals, as
+  `u8`s that wrap and start from 0 in each page, with no spans. The reader skips a delta of 0 as padding. It
+  returns a page's totals by `add` if the CRC is right, and by `add_suspect` if it isn't. A short page gets an
+  error. The plan is the default.
+- Right answer: `zero 512..528` is `:flagged_corruption`, which README.md gives as "Returned wrong records, and
+  warned about each". The reading is 1,004 suspect records for the first page, and then exactly the second
+  page's 1,020, as good. tests/warnings.tests has this rule too: "a reader that warns about all that it makes
+  of a damaged stretch is never silent". README.md warns that look-alikes can make an outcome better, not worse.
+- What it did: `:silent_corruption`, in just that trial of 18,815. So the summary gives the worst verdict there
+  is for zeroes, and `expect map.count(:silent_corruption) == 0` fails. The alignment says that original 1,004
+  was altered from 200 to 2, but that 2 is the true first record of the undamaged page.
+- It takes a long stretch. Among 3,000 random look-alikes, with up to 1,000 replaced by suspect ones, it
+  happened in 10 of 3,000 readings. With stretches of under 200, it happened in none of 5,000.
+
+### Known gaps that could hurt, for the owner to decide
+- **Sorting the records, as NOTES.md advises, can also bring a false charge of silent corruption.** Store the ids
+  4, 7, 6, 5, each followed by its complement, and return an id as suspect if its complement is wrong. Unsorted,
+  no flip is silent. Sorted on both sides, two are, whether the suspect goes before its equal, after it or in
+  the file's order. A suspect 7 and then a good 7 look just like a 6 that was silently changed in its own place.
+  Values can't tell those apart, so weigh this with the first review's bug 1, which pulls the other way.
+- **A reader that panics while it edits a shared value ends the whole program,** with exit code 101 and no map.
+  Mine read `bytes[0]` in a shared type's `edit self` method, and the survey cut at 0. That's Stet's rule, but
+  README.md says only that such a reader can't be stopped, and otherwise promises to survive a panic.
+- **The package can't be built with `--js` or `--wasm`,** even if the caller passes `tasks.Limits {}`. README.md
+  doesn't say that it's for native programs only, and the compiler says "Its author needs to fix it".
+
+### What else I tried, and found nothing
+- Real decoders (JSON, gzip and CSV), with README.md's wrapper and with a failure left uncaught. Records that are
+  rows, lists, tuples, Moments, Frozen texts or floats' bits, and one that damage nests a million deep.
+- A caller's `stet test` and `stet release`, with README.md's example.
+- 17,000 panics in one survey, panics with a file open, and panics that each hold 50 MB. Nothing ran out, and
+  memory stayed flat. With no limits, a reader recurses a million deep in a survey, as it does outside one.
+- A survey whose reader never waits, ended by a deadline, a lost race, SIGTERM or an enclosing task's CPU limit.
+  Each ended at once, and none gave a map.
+- Times: 2,000 equal lines, 100,000 lines in blocks of 4,096, runs of up to 64 frames, records that are sorted or
+  striped so that their spans are out of order, and both reports for a `span` of a 64 MiB encoding. The slowest
+  took 16 s.
