@@ -10,7 +10,7 @@ import ./src/map as maps
 import ./src/outcome { describes, hides_change }
 import ./src/plan as plans { planned_damage }
 import ./src/problem
-import ./src/reading as readings { hides_wrong_record }
+import ./src/reading as readings { hides_lone_change, hides_wrong_record }
 import ./src/regions
 import ./src/sample as samples
 import ./src/span as byte_spans
@@ -135,6 +135,12 @@ pub fn examine<R: Key + Copy + Owned, E: Copy>(
 
   claim if succeeds
       and result is some(found)
+      and hides_lone_change(found.reading, sample.records) {
+    found.trial.outcome is :silent_corruption
+  }
+
+  claim if succeeds
+      and result is some(found)
       and hides_change(found.reading, found.alignment.fates) {
     found.trial.outcome is :silent_corruption
   }
@@ -225,7 +231,7 @@ spec fn Call.is_shown_by(self, found: Examination<R>) -> Bool {
 spec fn Call.bears_out<R: Equal + Owned>(self, trial: Trial, originals: [R]) -> Bool {
   match self {
     :returned(reading) => (trial.outcome is :silent_corruption
-        or not hides_wrong_record(reading, originals))
+        or not (hides_wrong_record(reading, originals) or hides_lone_change(reading, originals)))
       and any aligned: Alignment {
         aligned.is_faithful(originals, reading.records)
           and trial.counts.are_of(aligned)

@@ -2,7 +2,7 @@
 
 import ./alignment { Fate }
 import ./order { is_subsequence, match_first, nothing_left_out }
-import ./reading { Reading, hides_wrong_record, trusted_are_true }
+import ./reading { Reading, hides_lone_change, hides_wrong_record, trusted_are_true }
 
 // These are in order, from best to worst.
 pub table Outcome    | label: Str {
@@ -55,6 +55,7 @@ pub fn classify<R: Equal + Owned>(
   extra_loss: Size,
 ) -> Outcome {
   claim if hides_wrong_record(reading, originals) { result is :silent_corruption }
+  claim if hides_lone_change(reading, originals) { result is :silent_corruption }
   claim if is_subsequence(reading.records, originals) {
     result is not :silent_corruption | :flagged_corruption
   }

@@ -3,7 +3,7 @@
 import ./alignment { Alignment, Counts, align }
 import ./damage { Damage }
 import ./outcome { Outcome, classify, describes, hides_change }
-import ./reading { Reading, hides_wrong_record }
+import ./reading { Reading, hides_lone_change, hides_wrong_record }
 import ./sample { Sample, count_extra_loss }
 
 // `extra_loss` counts the altered and lost records that the damage didn't hit.
@@ -19,6 +19,10 @@ pub fn judge<R: Key + Copy + Owned>(
 ) -> Examination<R> {
   claim result.trial.damage == damage and result.trial.counts.originals() == sample.records.size
   claim if hides_wrong_record(result.reading, sample.records) {
+    result.trial.outcome is :silent_corruption
+  }
+
+  claim if hides_lone_change(result.reading, sample.records) {
     result.trial.outcome is :silent_corruption
   }
 

@@ -37,6 +37,27 @@ test "one changed record is silent corruption unless it has a warning of its own
     == if changed.is_suspect { :flagged_corruption } else { :silent_corruption }
 }
 
+// Whether the records are the originals in order, perhaps with some left out.
+fn are_true(records: [Record], originals: [Record]) -> Bool {
+  if records.is_empty() { return true }
+  any at, original in originals {
+    original == records[0] and are_true(records[1..], originals[at + 1..])
+  }
+}
+
+test "nor is it excused by a warning about another, wherever the reader stops" (
+  before: Returns,
+  original: Record,
+  changed: Record,
+  after: Returns,
+  unread: Records,
+) {
+  originals = before.map(one => one.record) + [original] + after.map(one => one.record) + unread
+  returned = before + [Returned { record: changed, is_suspect: false }] + after
+  expect (outcome_of(originals, returned) is :silent_corruption)
+    == not are_true(returned.map(one => one.record), originals)
+}
+
 fn marked(records: [Record], is_suspect: Bool) -> List<Returned> {
   records.map(record => Returned { record, is_suspect })
 }
