@@ -26,11 +26,12 @@
 13. Damage of the same kind to the same ranges is tried or excluded once, however many ways lead to it.
 14. By sector, no byte shows a better outcome or a smaller loss than a trial that tested it.
 15. By sector, each byte is in exactly one region.
+16. One record that's changed in its own place isn't excused by a warning about another, wherever the
+    reader stops. Rule 6 comes first.
 
 ## Other rules
 - Readers don't have to say which bytes a record came from. Records are compared by value, so one that's
-  changed to equal a lost one passes for it. Of two equal records, the alignment may blame the one with
-  no warning while the outcome is flagged.
+  changed to equal a lost one passes for it. README.md says which of two equal records gets the blame.
 - A warning has to be about that record, or about all of them. No other error excuses a wrong record.
 - Extra losses go by spans: a loss is extra if the damage didn't hit that record's bytes. Without spans,
   every loss after the first is extra.
@@ -51,7 +52,6 @@
 - A record that comes back unchanged but out of order is counted as intact, and also as moved.
 - A wrong record in a missing original's place makes that original altered. Any other is invented.
   If several originals are missing there, the first ones are taken to be altered.
-- If a record is changed in its own place to equal another, a warning about that other doesn't cover it.
 - Of equal records, the lost ones are taken to be those that the damage hit. If only true records come
   back, in order, that's done just as far as their order allows.
 - Sectors are counted from byte 0, even if the plan's range starts elsewhere.

@@ -178,8 +178,20 @@ are refused with `:overlapping_blocks`.
 that they differ. If the lines `12` and `1` are cut after the first byte, the changed record `1` passes
 for the second, and the trial shows a loss, not corruption. Records with few values, such as single
 bytes, often pass for each other, which makes losses look smaller. Long, unrelated records are best.
-And if two equal records come back, just one with a warning, the alignment may blame the one with no
-warning while the outcome is `:flagged_corruption`.
+
+**If a wrong record equals a true one, and just one of them has a warning,** it matters which is which:
+
+- Suppose that one record comes back changed with no warning, and every other that comes back is the original
+  at its own position. That's silent corruption, even if the reader stops early. The one exception is a
+  reading that's just the originals in order, with some left out.
+- Beyond that, values may not show which is wrong, so the alignment decides. **It's silent corruption if an
+  original is altered, and the record in its stead is at the same position and has no warning.** That can err
+  either way. Where records have shifted, the alignment may even blame the one with no warning while the
+  outcome is `:flagged_corruption`.
+
+**Sorting the records can bring a false charge,** since it moves a wrong record into a true one's place. If
+4, 7, 6, 5 comes back as 4, a 6 with a warning, 6, 5, that's flagged corruption. Sorted on both sides, it
+looks as if the 7 had silently become the good 6, and it's called silent corruption.
 
 ## By sector
 Disks fail by the sector, and a log's regions can change at every record. So you can read a map in sectors of
@@ -216,10 +228,11 @@ one, and the trial can then show a better outcome or a smaller loss than it shou
 - It's silent corruption if a record that was returned as good equals no original. More widely, it's silent
   corruption unless those records are the originals in order, perhaps with some left out.
   `add_suspect` covers just its own record, `suspect_all` covers all, and `add_error` covers none.
-- A warning about one record shouldn't cover another that was changed to equal it. Only part of that is
-  proved: it's silent corruption if the alignment calls an original altered, and pairs it with a record that
-  has the same index and no warning. The alignment can miss such a change (see REVIEWS.md). This part is
-  proved for `examine`, and only tested for `survey`, which runs the same code.
+- If one record comes back changed with no warning, and the others are the originals at their own positions,
+  it's silent corruption wherever the reader stops, unless it's just the originals with some left out.
+- It's also silent corruption if the alignment calls an original altered, and pairs it with a record that
+  has the same index and no warning. That's proved for `examine`, and only tested for `survey`, which runs
+  the same code.
 - Nothing else is called silent corruption. The other outcomes mean what the table above says, but counting
   the extra losses, which tells `:noticed` from `:extra_loss`, is only tested.
 - A reader that returns only true records, in order, is never accused of corruption, and none of its

@@ -133,9 +133,7 @@ pub fn examine<R: Key + Copy + Owned, E: Copy>(
     found.trial.outcome is :silent_corruption
   }
 
-  claim if succeeds
-      and result is some(found)
-      and hides_lone_change(found.reading, sample.records) {
+  claim if succeeds and result is some(found) and hides_lone_change(found.reading, sample.records) {
     found.trial.outcome is :silent_corruption
   }
 

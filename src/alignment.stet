@@ -1,6 +1,6 @@
 // Lines up the records that a reader returned with the originals.
 
-import ./changes { find_changes }
+import ./changes { find_changes, find_lone_change }
 import ./order { is_subsequence, match_front }
 
 // What became of an original record. The number is an index into the returned records.
@@ -94,14 +94,19 @@ fn pair_as_subsequence<R: Equal>(originals: [R], returned: [R]) -> List<Pair>? {
 fn pair_around_changes<R: Key + Copy + Owned>(originals: [R], returned: [R]) -> List<Pair> {
   claim are_anchors(result, originals, returned)
 
+  // One changed record is the commonest case, and no diff could do better.
+  if find_lone_change(originals, returned) is some(changed) {
+    return List.filled_by(returned.size - 1, at => {
+      index = if at < changed { at } else { at + 1 }
+      Pair { original: index, returned: index }
+    })
+  }
+
   var by_position = List<Pair>()
   if originals.size == returned.size {
     for index, original in originals {
       if original == returned[index] { by_position.push(Pair { original: index, returned: index }) }
     }
-
-    // One changed record is the commonest case, and no diff could do better.
-    if by_position.size == originals.size - 1 { return by_position }
   }
 
   by_diff = pair_by_diff(originals, returned)

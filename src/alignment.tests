@@ -19,6 +19,7 @@ expect fates("abcd", "aXcd") == "=~=="
 expect fates("abcde", "aXe") == "=~--="
 expect fates("abcde", "bcXe") == "-==~="
 expect fates("abc", "aac") == "=~="
+expect fates("abc", "bb") == "~=-"
 expect fates("102", "000") == "~=~"
 expect fates("abc", "bcX") == "-=="
 

@@ -1,6 +1,8 @@
-// Diffs records, without hashing all of a long list where a few were just repeated or reordered.
+// Finds where two lists of records differ, without hashing all of a long list where a few were just
+// repeated or reordered.
 
 import diff { ItemChange }
+import ./order { is_lone_change }
 
 // A diff of up to this many records is the shortest. A longer one may not be.
 const most_rearranged = 512
@@ -8,6 +10,26 @@ const most_rearranged = 512
 // The records that are diffed on each side of a change, so that a diff nearly always makes the same
 // choice among equal records as it would in the whole list.
 const context = 1000
+
+// The position of the one returned record that isn't the original there, if there's just one. The
+// reader may have stopped early.
+pub fn find_lone_change<R: Equal>(originals: [R], returned: [R]) -> Size? {
+  claim if result is some(index) { is_lone_change(index, originals, returned) }
+  claim every index: Size {
+    if is_lone_change(index, originals, returned) { result == index }
+  }
+
+  if returned.size > originals.size { return none }
+
+  var changed: Size? = none
+  for index, record in returned {
+    if record == originals[index] { continue }
+    if changed is not none { return none }
+    changed = index
+  }
+
+  changed
+}
 
 pub fn find_changes<R: Key + Copy + Owned>(originals: [R], returned: [R]) -> List<ItemChange> {
   (front, back) = ends_to_skip(originals, returned) else return diff.items(originals, returned)

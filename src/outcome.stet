@@ -1,6 +1,7 @@
 // Classifies what a reader did with damaged bytes.
 
 import ./alignment { Fate }
+import ./changes { find_lone_change }
 import ./order { is_subsequence, match_first, nothing_left_out }
 import ./reading { Reading, hides_lone_change, hides_wrong_record, trusted_are_true }
 
@@ -46,8 +47,7 @@ pub spec fn Outcome.rank(self) -> Int {
 }
 
 // This looks at the records themselves, so that no guess in an alignment can hide a corruption. The
-// `fates` only add one case: a record that was changed to equal another, where that one has the
-// warning.
+// `fates` only decide where values may not show which of two equal records is wrong.
 pub fn classify<R: Equal + Owned>(
   originals: [R],
   reading: Reading<R>,
@@ -70,6 +70,10 @@ pub fn classify<R: Equal + Owned>(
 
   has_errors = not reading.errors.is_empty()
   if has_errors and not follows(originals, reading) {
+    if find_lone_change(originals, reading.records) is some(at) and not reading.is_suspect(at) {
+      return :silent_corruption
+    }
+
     // Where records have shifted, an alignment can only guess which of two equal ones is wrong.
     for at, fate in fates {
       if fate == :altered(at) and not reading.is_suspect(at) { return :silent_corruption }
@@ -137,6 +141,7 @@ pub spec fn describes<R: Equal + Owned>(
 ) -> Bool {
   are_true = is_subsequence(reading.records, originals)
   are_trusted_true = is_subsequence(reading.trusted_from(0), originals)
+  is_change_hidden = hides_lone_change(reading, originals) or hides_change(reading, fates)
   is_whole = reading.records == originals
   is_reported = reading.errors.size > 0
   match outcome {
@@ -144,9 +149,9 @@ pub spec fn describes<R: Equal + Owned>(
     :recovered => is_whole and is_reported
     :noticed => are_true and not is_whole and is_reported and extra_loss == 0
     :extra_loss => are_true and not is_whole and is_reported and extra_loss > 0
-    :flagged_corruption => are_trusted_true and not are_true and not hides_change(reading, fates)
+    :flagged_corruption => are_trusted_true and not are_true and not is_change_hidden
     :crashed => false
     :silent_loss => are_true and not is_whole and not is_reported
-    :silent_corruption => not are_trusted_true or (not are_true and hides_change(reading, fates))
+    :silent_corruption => not are_trusted_true or (not are_true and is_change_hidden)
   }
 }

@@ -30,7 +30,7 @@ test "an error about something else doesn't excuse a wrong record" {
 }
 
 test "nor does a warning about the true record that it equals" {
-  expect outcome_of(each("?aac", "b?bc", "?aa")) == :silent_corruption
+  expect outcome_of(each("?aac", "b?bc", "?aa", "b?b", "c?b")) == :silent_corruption
   expect outcome_of(each("a?ac", "?bbc", "a?a")) == :flagged_corruption
 }
 
@@ -64,9 +64,16 @@ test "corruption is found in every short reading that has it, and in no other" {
       fates.get(at) == :altered(at) and (digits >> (3 * at)) & 4 == 0
     }
 
+    differing =
+      List.filled_by(size, at => at).filter(at => originals.get(at) != reading.records[at])
+    has_silent_lone_change = size <= originals.size
+      and differing is [at]
+      and (digits >> (3 * at)) & 4 == 0
+      and not can_be_picked(reading.records, originals)
+
     outcome = classify(originals, reading, fates, 0)
     expect (outcome is :silent_corruption)
-      == (has_silent_change or not can_be_picked(trusted, originals))
+      == (has_silent_change or has_silent_lone_change or not can_be_picked(trusted, originals))
     expect (outcome is :silent_corruption | :flagged_corruption)
       == not can_be_picked(reading.records, originals)
   }

@@ -85,12 +85,12 @@ pub spec fn hides_wrong_record<R: Equal + Owned>(reading: Reading<R>, originals:
 }
 
 // Whether one record came back changed and with no warning, while every other that came back is the
-// original at its own position. The reader may have stopped early. True records in order don't count.
+// original at its own position. The reader may have stopped early. True records in order don't
+// count.
 pub spec fn hides_lone_change<R: Equal + Owned>(reading: Reading<R>, originals: [R]) -> Bool {
-  not is_subsequence(reading.records, originals)
-    and any index in 0..reading.records.size {
-      is_lone_change(index, originals, reading.records) and not reading.is_suspect(index)
-    }
+  not is_subsequence(reading.records, originals) and any index in 0..reading.records.size {
+    is_lone_change(index, originals, reading.records) and not reading.is_suspect(index)
+  }
 }
 
 // The records that were returned as good, from position `start` on.
