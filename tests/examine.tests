@@ -21,6 +21,15 @@ test "a lost record that wasn't hit is extra, even if an equal one that was hit 
   expect found.trial.outcome == :extra_loss and found.trial.extra_loss == 1
 }
 
+test "a repeat among look-alikes moves no record" {
+  size = each(1024, 2000)
+  sample = raw(List.filled_by(size, at => u8(at * at % 1009 % 4)))
+  found = examine(sample, read_raw, :repeat_block(span(0, 512))) else panic("the bytes changed")
+  expect found.trial.outcome == :silent_corruption
+  expect found.trial.counts == Counts { intact: size, altered: 0, lost: 0, invented: 512, moved: 0 }
+  expect found.alignment.invented == List.filled_by(512, at => 512 + at)
+}
+
 test "damage that changes nothing is no trial" {
   block = Span { start: 0, end: 2 }
   expect examine(raw("\0\0a"), read_raw, :zero_block(block)) is none
