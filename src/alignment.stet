@@ -253,8 +253,16 @@ pub spec fn Alignment.is_faithful<R: Equal>(self, originals: [R], returned: [R])
     true
   }
 
+  // Nor are they if all came back in order, with others among them.
+  gain_is_only_gain = if is_subsequence(originals, returned) {
+    @moved.size == 0 and every fate in @fates { fate is :intact(_) }
+  } else {
+    true
+  }
+
   fates_are_true
     and loss_is_only_loss
+    and gain_is_only_gain
     and no_survivor_is_missed
     and share_no_record(@fates)
     and the_rest_are_invented

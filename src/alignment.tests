@@ -1,3 +1,5 @@
+import random
+
 // Each letter is a record. Shows each original as intact (=), altered (~) or lost (-).
 fn fates(originals: Str, returned: Str) -> Text {
   var marks = ""
@@ -49,6 +51,22 @@ test "a diff that's too long to be the shortest still finds every record that ca
     List.filled_by(6000, index => if index % 5 == 0 { index } else { index * index / 7 % 3 })
   returned = List.filled_by(3000, index => if index % 3 == 0 { -1 } else { originals[index * 2] })
   expect align(originals, returned).counts().intact == 2000
+}
+
+test "however much is inserted among look-alikes, and wherever, none is moved" (seed: Int) {
+  var rng = random.new(seed)
+  values = 2 + rng.below(6)
+  originals = List.filled_by(rng.below(2000), _ => rng.below(values))
+  var returned = copy originals
+  for _ in 0..rng.below(5) {
+    at = rng.below(returned.size + 1)
+    returned =
+      returned[..at] + List.filled_by(rng.below(1000), _ => rng.below(values)) + returned[at..]
+  }
+
+  invented = returned.size - originals.size
+  expect align(originals, returned).counts()
+    == Counts { intact: originals.size, altered: 0, lost: 0, invented, moved: 0 }
 }
 
 // With so few values, equal records are common.
