@@ -28,6 +28,7 @@
 15. By sector, each byte is in exactly one region.
 16. One record that's changed in its own place isn't excused by a warning about another, wherever the
     reader stops. Rule 6 comes first.
+17. If all of the originals come back in order, none is counted as moved.
 
 ## Other rules
 - Readers don't have to say which bytes a record came from. Records are compared by value, so one that's

@@ -237,6 +237,7 @@ one, and the trial can then show a better outcome or a smaller loss than it shou
   the extra losses, which tells `:noticed` from `:extra_loss`, is only tested.
 - A reader that returns only true records, in order, is never accused of corruption, and none of its
   records is counted as altered, invented or moved.
+- If all of the originals come back in order, with or without others among them, all are intact and none is moved.
 - Each original is counted once. An intact one came back equal, and an altered one has a different
   record in its stead. Each returned record stands for one original, or else is invented. An original
   is only altered or lost if every equal record that came back stands for another, intact one.
@@ -280,7 +281,7 @@ every byte of its blocks:
 - By examples: the printed report by sector; that the reader's results and warnings get out of its task;
   that a panic, or going over the CPU or memory limit, is a crash; that a reader within its limits gets the
   same map as with none; that canceled work is `:interrupted`, and a reader that other work left no room
-  for is `:short_of_memory`; which records are moved; that good samples and swaps are accepted and bad ones
+  for is `:short_of_memory`; which other records are moved; that good samples and swaps are accepted and bad ones
   refused; and that the ranking is the one on this page.
 
 **Checked at run time:** the sample and the ranges that you pass, the package's own indexes, and that

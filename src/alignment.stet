@@ -1,7 +1,8 @@
 // Lines up the records that a reader returned with the originals.
 
 import ./changes { find_changes, find_lone_change }
-import ./order { is_subsequence, match_front }
+import ./ends { Ends, find_equal_ends }
+import ./order { is_subsequence, match_front, nothing_left_out, trim_ends }
 
 // What became of an original record. The number is an index into the returned records.
 pub type Fate = intact(Size) | altered(Size) | lost
@@ -43,7 +44,7 @@ pub fn align<R: Key + Copy + Owned>(originals: [R], returned: [R]) -> Alignment 
   claim result.is_faithful(originals, returned)
 
   var fates = List.filled(originals.size, Fate.lost), is_paired = List.filled(returned.size, false)
-  anchors = pair_as_subsequence(originals, returned) else pair_around_changes(originals, returned)
+  anchors = pair_in_order(originals, returned)
   for done, anchor in anchors {
     invariant is_pairing(fates, is_paired) and only_equals_are_paired(fates, originals, returned)
     invariant every later in anchors[done..] {
@@ -57,20 +58,74 @@ pub fn align<R: Key + Copy + Owned>(originals: [R], returned: [R]) -> Alignment 
   }
 
   if anchors.size == returned.size { return Alignment { fates, invented: [], moved: [] } }
+  if anchors.size == originals.size {
+    return Alignment { fates, invented: unpaired(is_paired), moved: [] }
+  }
 
   moved = pair_moved(originals, returned, edit fates, edit is_paired)
   pair_altered(anchors, edit fates, edit is_paired)
   Alignment { fates, invented: unpaired(is_paired), moved }
 }
 
-// Pairs all of the returned records, if they're just the originals with some left out. A diff
-// wouldn't do here: a long one may not be the shortest, and would make a plain loss look like a
-// move.
+// Pairs equal records, in order. A diff comes last, since a long one may not be the shortest, and
+// would make a plain loss or a plain insertion look like a move.
+fn pair_in_order<R: Key + Copy + Owned>(originals: [R], returned: [R]) -> List<Pair> {
+  claim are_anchors(result, originals, returned)
+  claim if is_subsequence(returned, originals) { result.size == returned.size }
+  claim if is_subsequence(originals, returned) { result.size == originals.size }
+
+  proof nothing_left_out(originals, returned)
+  if pair_as_subsequence(originals, returned) is some(pairs) { return pairs }
+
+  // One changed record is the commonest case, and no diff could do better.
+  if find_lone_change(originals, returned) is some(changed) {
+    return List.filled_by(returned.size - 1, at => {
+      index = if at < changed { at } else { at + 1 }
+      Pair { original: index, returned: index }
+    })
+  }
+
+  // The equal ends are paired first, so that an inserted stretch stays in one piece.
+  ends = find_equal_ends(originals, returned)
+  before = ends.middle_of(originals)
+  after = ends.middle_of(returned)
+  proof trim_ends(originals, returned, ends.front, ends.back)
+  if pair_as_subsequence(after, before) is some(pairs) {
+    middle = pairs.map(pair => Pair { original: pair.returned, returned: pair.original })
+    return with_ends(middle, ends, originals, returned)
+  }
+
+  pair_around_changes(originals, returned)
+}
+
+// Adds the pairs at the ends to the ones that were found for the records between them.
+fn with_ends<R: Equal>(middle: [Pair], ends: Ends, originals: [R], returned: [R]) -> List<Pair> {
+  proved require ends.are_equal_in(originals, returned)
+  proved require are_anchors(middle, ends.middle_of(originals), ends.middle_of(returned))
+  claim are_anchors(result, originals, returned)
+  claim result.size == ends.front + middle.size + ends.back
+
+  size = ends.front + middle.size + ends.back
+  List.filled_by(size, at => {
+    if at < ends.front {
+      Pair { original: at, returned: at }
+    } else if at < ends.front + middle.size {
+      pair = middle[at - ends.front]
+      Pair { original: ends.front + pair.original, returned: ends.front + pair.returned }
+    } else {
+      Pair { original: originals.size - size + at, returned: returned.size - size + at }
+    }
+  })
+}
+
+// Pairs all of the returned records, if they're just the originals with some left out.
 fn pair_as_subsequence<R: Equal>(originals: [R], returned: [R]) -> List<Pair>? {
   claim (result is not none) == is_subsequence(returned, originals)
   claim if result is some(found) {
     found.size == returned.size and are_anchors(found, originals, returned)
   }
+
+  if returned.size > originals.size { return none }
 
   var pairs = List<Pair>()
   for index, original in originals {
@@ -83,6 +138,8 @@ fn pair_as_subsequence<R: Equal>(originals: [R], returned: [R]) -> List<Pair>? {
     if returned[pairs.size] == original {
       proof match_front(returned[pairs.size..], originals[index..])
       pairs.push(Pair { original: index, returned: pairs.size })
+    } else if originals.size - index <= returned.size - pairs.size {
+      return none
     }
   }
 
@@ -93,14 +150,6 @@ fn pair_as_subsequence<R: Equal>(originals: [R], returned: [R]) -> List<Pair>? {
 // an invention where records only changed in place, so pairing by position wins a tie.
 fn pair_around_changes<R: Key + Copy + Owned>(originals: [R], returned: [R]) -> List<Pair> {
   claim are_anchors(result, originals, returned)
-
-  // One changed record is the commonest case, and no diff could do better.
-  if find_lone_change(originals, returned) is some(changed) {
-    return List.filled_by(returned.size - 1, at => {
-      index = if at < changed { at } else { at + 1 }
-      Pair { original: index, returned: index }
-    })
-  }
 
   var by_position = List<Pair>()
   if originals.size == returned.size {

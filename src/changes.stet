@@ -2,6 +2,7 @@
 // repeated or reordered.
 
 import diff { ItemChange }
+import ./ends { find_equal_ends }
 import ./order { is_lone_change }
 
 // A diff of up to this many records is the shortest. A longer one may not be.
@@ -55,17 +56,11 @@ pub fn find_changes<R: Key + Copy + Owned>(originals: [R], returned: [R]) -> Lis
 fn ends_to_skip<R: Key + Copy + Owned>(originals: [R], returned: [R]) -> (Size, Size)? {
   if returned.size < originals.size { return none }
 
-  var front = 0, back = 0
-  while front < originals.size and originals[front] == returned[front] { front += 1 }
-  while front + back < originals.size
-      and originals[originals.size - 1 - back] == returned[returned.size - 1 - back] {
-    back += 1
-  }
-
-  before = originals[front..originals.size - back]
-  after = returned[front..returned.size - back]
+  ends = find_equal_ends(originals, returned)
+  before = ends.middle_of(originals)
+  after = ends.middle_of(returned)
   if before.size + after.size > most_rearranged or not all_came_back(before, after) { return none }
-  (max(front - context, 0), max(back - context, 0))
+  (max(ends.front - context, 0), max(ends.back - context, 0))
 }
 
 fn all_came_back<R: Key + Copy + Owned>(originals: [R], returned: [R]) -> Bool {

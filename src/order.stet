@@ -43,6 +43,24 @@ proof fn drop_first<R: Exact + Equal>(part: [R], whole: [R]) {
   if whole.size > 0 { drop_first(part, whole[1..]) }
 }
 
+// Taking as many items off each end of both lists never spoils the rest.
+pub proof fn trim_ends<R: Exact + Equal>(part: [R], whole: [R], front: Size, back: Size) {
+  require front + back <= min(part.size, whole.size)
+  claim if is_subsequence(part, whole) {
+    is_subsequence(part[front..part.size - back], whole[front..whole.size - back])
+  }
+
+  decreases whole.size
+
+  if front > 0 {
+    drop_first(part, whole[1..])
+    trim_ends(part[1..], whole[1..], front - 1, back)
+  } else if back < part.size <= whole.size {
+    trim_ends(part[1..], whole[1..], 0, back)
+    if whole.size > part.size { trim_ends(part, whole[1..], 0, back) }
+  }
+}
+
 // Only the whole list has nothing left out.
 pub proof fn nothing_left_out<R: Exact + Equal>(part: [R], whole: [R]) {
   claim (part == whole) == (is_subsequence(part, whole) and part.size == whole.size)
