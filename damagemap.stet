@@ -10,7 +10,7 @@ import ./src/map as maps
 import ./src/outcome { describes, hides_change }
 import ./src/plan as plans { planned_damage }
 import ./src/problem
-import ./src/reading as readings { hides_lone_change, hides_wrong_record }
+import ./src/reading as readings { flags_one_stretch, hides_lone_change, hides_wrong_record }
 import ./src/regions
 import ./src/sample as samples
 import ./src/span as byte_spans
@@ -143,6 +143,10 @@ pub fn examine<R: Key + Copy + Owned, E: Copy>(
     found.trial.outcome is :silent_corruption
   }
 
+  claim if succeeds and result is some(found) and flags_one_stretch(found.reading, sample.records) {
+    found.trial.outcome is not :silent_corruption
+  }
+
   // The reader's last call was on the damaged bytes, and is the one that's shown.
   claim if succeeds and result is some(found) {
     last call_isolated<R>(_, bytes, _) returned call
@@ -230,6 +234,7 @@ spec fn Call.bears_out<R: Equal + Owned>(self, trial: Trial, originals: [R]) -> 
   match self {
     :returned(reading) => (trial.outcome is :silent_corruption
         or not (hides_wrong_record(reading, originals) or hides_lone_change(reading, originals)))
+      and (trial.outcome is not :silent_corruption or not flags_one_stretch(reading, originals))
       and any aligned: Alignment {
         aligned.is_faithful(originals, reading.records)
           and trial.counts.are_of(aligned)

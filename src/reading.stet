@@ -1,3 +1,4 @@
+import ./ends { Ends }
 import ./order { is_lone_change, is_subsequence }
 
 // What a reader made of some bytes: the records that it returned, and the errors that it reported.
@@ -91,6 +92,15 @@ pub spec fn hides_lone_change<R: Equal + Owned>(reading: Reading<R>, originals: 
   not is_subsequence(reading.records, originals) and any index in 0..reading.records.size {
     is_lone_change(index, originals, reading.records) and not reading.is_suspect(index)
   }
+}
+
+// Whether the reading is the originals with one stretch replaced by records that all have warnings.
+pub spec fn flags_one_stretch<R: Equal + Owned>(reading: Reading<R>, originals: [R]) -> Bool {
+  any ends: Ends { ends.are_equal_in(originals, reading.records) and warns_between(reading, ends) }
+}
+
+pub spec fn warns_between<R: Owned>(reading: Reading<R>, ends: Ends) -> Bool {
+  every index in ends.front..reading.records.size - ends.back { reading.is_suspect(index) }
 }
 
 // The records that were returned as good, from position `start` on.

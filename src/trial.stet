@@ -3,7 +3,7 @@
 import ./alignment { Alignment, Counts, align }
 import ./damage { Damage }
 import ./outcome { Outcome, classify, describes, hides_change }
-import ./reading { Reading, hides_lone_change, hides_wrong_record }
+import ./reading { Reading, flags_one_stretch, hides_lone_change, hides_wrong_record }
 import ./sample { Sample, count_extra_loss }
 
 // `extra_loss` counts the altered and lost records that the damage didn't hit.
@@ -28,6 +28,10 @@ pub fn judge<R: Key + Copy + Owned>(
 
   claim if hides_change(result.reading, result.alignment.fates) {
     result.trial.outcome is :silent_corruption
+  }
+
+  claim if flags_one_stretch(result.reading, sample.records) {
+    result.trial.outcome is not :silent_corruption
   }
 
   claim identical(result.reading, old reading)

@@ -1,6 +1,7 @@
 // Builds readings whose wrong records are known, and checks which of them a warning excuses.
 
 import damagemap { Outcome, Reading, Sample, examine }
+import random
 
 // With so few values, equal records are common.
 type Record = u8 where it <= 2
@@ -70,6 +71,38 @@ test "a reader that warns about all that it makes of a damaged stretch is never 
 ) {
   returned = marked(before, false) + marked(garbage, true) + marked(after, false)
   expect outcome_of(before + damaged + after, returned) != :silent_corruption
+}
+
+// Past 500 changes, a diff may not be the shortest. Some true records have warnings here too.
+test "nor is it if the stretch is long, and only records with warnings get the blame" (seed: Int) {
+  var rng = random.new(seed)
+  values = 2 + rng.below(255)
+  originals = List.filled_by(3000, _ => rng.below(values))
+  start = rng.below(2000)
+  end = start + 500 + rng.below(500)
+  garbage = List.filled_by(end - start - 20 + rng.below(41), _ => rng.below(values))
+
+  var reading = Reading<Int>()
+  for at, record in originals[..start] + garbage + originals[end..] {
+    if start <= at < start + garbage.size or rng.below(100) == 0 {
+      reading.add_suspect(record, "bad")
+    } else {
+      reading.add(record)
+    }
+  }
+
+  sample = Sample<Int> { encoding: [1], records: originals }
+  found = examine(
+    sample,
+    bytes => if bytes == sample.encoding { Reading.of(copy originals) } else { reading },
+    :cut_tail(0),
+  ) else panic("a cut changes the bytes")
+
+  expect found.trial.outcome == :flagged_corruption
+  altered = found.alignment.fates.filter_map(fate => if fate is :altered(at) { at } else { none })
+  expect (altered + found.alignment.invented + found.alignment.moved).all(
+    at => reading.is_suspect(at)
+  )
 }
 
 // Every list of `size` records.
