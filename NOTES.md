@@ -29,6 +29,7 @@
 16. One record that's changed in its own place isn't excused by a warning about another, wherever the
     reader stops. Rule 6 comes first.
 17. If all of the originals come back in order, none is counted as moved.
+18. A reader that warns about all that it makes of one damaged stretch is never accused of silent corruption.
 
 ## Other rules
 - Readers don't have to say which bytes a record came from. Records are compared by value, so one that's
@@ -53,6 +54,8 @@
 - A record that comes back unchanged but out of order is counted as intact, and also as moved.
 - A wrong record in a missing original's place makes that original altered. Any other is invented.
   If several originals are missing there, the first ones are taken to be altered.
+- If a reader warns about all that it makes of one damaged stretch, only those records stand for altered
+  originals.
 - Of equal records, the lost ones are taken to be those that the damage hit. If only true records come
   back, in order, that's done just as far as their order allows.
 - Sectors are counted from byte 0, even if the plan's range starts elsewhere.

@@ -184,10 +184,13 @@ bytes, often pass for each other, which makes losses look smaller. Long, unrelat
 - Suppose that one record comes back changed with no warning, and every other that comes back is the original
   at its own position. That's silent corruption, even if the reader stops early. The one exception is a
   reading that's just the originals in order, with some left out.
-- Beyond that, values may not show which is wrong, so the alignment decides. **It's silent corruption if an
-  original is altered, and the record in its stead is at the same position and has no warning.** That can err
-  either way. Where records have shifted, the alignment may even blame the one with no warning while the
-  outcome is `:flagged_corruption`.
+- Suppose that a reading is the originals with one stretch replaced by records that all have warnings. That's
+  never silent corruption, however long the stretch, and however alike the records.
+- Beyond those two rules, values may not show which is wrong, so the alignment decides. **It's silent
+  corruption if an original is altered, and the record in its stead is at the same position and has no
+  warning.** That can err either way: it can excuse a silent change, or accuse a reader that warned about every
+  wrong record. The alignment can also call a record with no warning invented or moved, or put it in an original's
+  stead at another position, while the outcome is `:flagged_corruption`.
 
 **Sorting the records can bring a false charge,** since it moves a wrong record into a true one's place. If
 4, 7, 6, 5 comes back as 4, a 6 with a warning, 6, 5, that's flagged corruption. Sorted on both sides, it
@@ -230,7 +233,9 @@ one, and the trial can then show a better outcome or a smaller loss than it shou
   `add_suspect` covers just its own record, `suspect_all` covers all, and `add_error` covers none.
 - If one record comes back changed with no warning, and the others are the originals at their own positions,
   it's silent corruption wherever the reader stops, unless it's just the originals with some left out.
-- It's also silent corruption if the alignment calls an original altered, and pairs it with a record that
+- It's never silent corruption if the reading is the originals with one stretch replaced by records that all
+  have warnings.
+- It's silent corruption if the alignment calls an original altered, and pairs it with a record that
   has the same index and no warning. That's proved for `examine`, and only tested for `survey`, which runs
   the same code.
 - Nothing else is called silent corruption. The other outcomes mean what the table above says, but counting

@@ -3,6 +3,7 @@
 import ./changes { find_changes, find_lone_change }
 import ./ends { Ends, find_equal_ends }
 import ./order { is_subsequence, match_front, nothing_left_out, trim_ends }
+import ./reading { Reading, flagged_stretch_hides_nothing, flags_one_stretch }
 
 // What became of an original record. The number is an index into the returned records.
 pub type Fate = intact(Size) | altered(Size) | lost
@@ -40,11 +41,17 @@ data Pair { original: Size, returned: Size }
 
 // Equal records are paired first, in order where possible. Of the rest, a returned record that's in
 // a missing original's place is that record, altered.
-pub fn align<R: Key + Copy + Owned>(originals: [R], returned: [R]) -> Alignment {
-  claim result.is_faithful(originals, returned)
+pub fn align<R: Key + Copy + Owned>(originals: [R], reading: Reading<R>) -> Alignment {
+  claim result.is_faithful(originals, reading.records)
+  claim if flags_one_stretch(reading, originals) {
+    every fate in result.fates {
+      if fate is :altered(index) { reading.is_suspect(index) }
+    }
+  }
 
+  returned = reading.records[..]
   var fates = List.filled(originals.size, Fate.lost), is_paired = List.filled(returned.size, false)
-  anchors = pair_in_order(originals, returned)
+  anchors = pair_in_order(originals, reading)
   for done, anchor in anchors {
     invariant is_pairing(fates, is_paired) and only_equals_are_paired(fates, originals, returned)
     invariant every later in anchors[done..] {
@@ -52,6 +59,7 @@ pub fn align<R: Key + Copy + Owned>(originals: [R], returned: [R]) -> Alignment 
     }
 
     invariant is_paired.count(paired => paired) == done
+    invariant every earlier in anchors[..done] { is_paired[earlier.returned] }
 
     fates[anchor.original] = :intact(anchor.returned)
     is_paired[anchor.returned] = true
@@ -67,18 +75,27 @@ pub fn align<R: Key + Copy + Owned>(originals: [R], returned: [R]) -> Alignment 
   Alignment { fates, invented: unpaired(is_paired), moved }
 }
 
-// Pairs equal records, in order. A diff comes last, since a long one may not be the shortest, and
-// would make a plain loss or a plain insertion look like a move.
-fn pair_in_order<R: Key + Copy + Owned>(originals: [R], returned: [R]) -> List<Pair> {
-  claim are_anchors(result, originals, returned)
-  claim if is_subsequence(returned, originals) { result.size == returned.size }
-  claim if is_subsequence(originals, returned) { result.size == originals.size }
+// Pairs equal records, in order. A diff comes last, since a long one may not be the shortest. It
+// would make a plain loss or a plain insertion look like a move, or blame a record outside the
+// damage.
+fn pair_in_order<R: Key + Copy + Owned>(originals: [R], reading: Reading<R>) -> List<Pair> {
+  claim are_anchors(result, originals, reading.records)
+  claim if is_subsequence(reading.records, originals) { result.size == reading.records.size }
+  claim if is_subsequence(originals, reading.records) { result.size == originals.size }
+  claim if flags_one_stretch(reading, originals)
+      and result.size < min(originals.size, reading.records.size) {
+    every index in 0..reading.records.size {
+      reading.is_suspect(index) or any pair in result { pair.returned == index }
+    }
+  }
 
+  returned = reading.records[..]
   proof nothing_left_out(originals, returned)
   if pair_as_subsequence(originals, returned) is some(pairs) { return pairs }
 
   // One changed record is the commonest case, and no diff could do better.
   if find_lone_change(originals, returned) is some(changed) {
+    proof flagged_stretch_hides_nothing(reading, originals)
     return List.filled_by(returned.size - 1, at => {
       index = if at < changed { at } else { at + 1 }
       Pair { original: index, returned: index }
@@ -95,6 +112,10 @@ fn pair_in_order<R: Key + Copy + Owned>(originals: [R], returned: [R]) -> List<P
     return with_ends(middle, ends, originals, returned)
   }
 
+  if every index in ends.front..returned.size - ends.back { reading.is_suspect(index) } {
+    return with_ends(pair_around_changes(before, after), ends, originals, returned)
+  }
+
   pair_around_changes(originals, returned)
 }
 
@@ -104,6 +125,9 @@ fn with_ends<R: Equal>(middle: [Pair], ends: Ends, originals: [R], returned: [R]
   proved require are_anchors(middle, ends.middle_of(originals), ends.middle_of(returned))
   claim are_anchors(result, originals, returned)
   claim result.size == ends.front + middle.size + ends.back
+  claim every index in 0..returned.size {
+    ends.front <= index < returned.size - ends.back or any pair in result { pair.returned == index }
+  }
 
   size = ends.front + middle.size + ends.back
   List.filled_by(size, at => {
@@ -194,6 +218,10 @@ fn pair_moved<R: Key + Copy + Owned>(
   proved require is_pairing(fates, is_paired) and is_paired.size == returned.size
   proved require only_equals_are_paired(fates, originals, returned)
   claim is_pairing(fates, is_paired) and only_equals_are_paired(fates, originals, returned)
+  claim every index, paired in old is_paired {
+    if paired { is_paired[index] }
+  }
+
   claim every at, fate in fates {
     every index, paired in is_paired {
       if fate is :lost and not paired { returned[index] != originals[at] }

@@ -1,9 +1,13 @@
 import random
 
+fn aligned<R: Key + Copy + Owned>(originals: [R], returned: [R]) -> Alignment {
+  align(originals, Reading.of(copy returned))
+}
+
 // Each letter is a record. Shows each original as intact (=), altered (~) or lost (-).
 fn fates(originals: Str, returned: Str) -> Text {
   var marks = ""
-  for fate in align(originals.bytes, returned.bytes).fates {
+  for fate in aligned(originals.bytes, returned.bytes).fates {
     marks.add(match fate {
       :intact(_) => "="
       :altered(_) => "~"
@@ -26,13 +30,13 @@ expect fates("102", "000") == "~=~"
 expect fates("abc", "bcX") == "-=="
 
 test "second copies and new records are invented" {
-  expect align("ab".bytes, "abbX".bytes)
+  expect aligned("ab".bytes, "abbX".bytes)
     == Alignment { fates: [:intact(0), :intact(1)], invented: [2, 3], moved: [] }
-  expect align("".bytes, "X".bytes).invented == [0]
+  expect aligned("".bytes, "X".bytes).invented == [0]
 }
 
 test "a record that's out of order is intact and moved" {
-  expect align("abcd".bytes, "bcaX".bytes) == Alignment {
+  expect aligned("abcd".bytes, "bcaX".bytes) == Alignment {
     fates: [:intact(2), :intact(0), :intact(1), :altered(3)],
     invented: [],
     moved: [2],
@@ -42,7 +46,7 @@ test "a record that's out of order is intact and moved" {
 test "a large, scattered loss among look-alikes is only a loss" {
   originals = List.filled_by(6000, index => index * index / 7 % 3)
   returned = List.filled_by(3000, index => originals[index * 2])
-  expect align(originals, returned).counts()
+  expect aligned(originals, returned).counts()
     == Counts { intact: 3000, altered: 0, lost: 3000, invented: 0, moved: 0 }
 }
 
@@ -50,7 +54,7 @@ test "a diff that's too long to be the shortest still finds every record that ca
   originals =
     List.filled_by(6000, index => if index % 5 == 0 { index } else { index * index / 7 % 3 })
   returned = List.filled_by(3000, index => if index % 3 == 0 { -1 } else { originals[index * 2] })
-  expect align(originals, returned).counts().intact == 2000
+  expect aligned(originals, returned).counts().intact == 2000
 }
 
 test "however much is inserted among look-alikes, and wherever, none is moved" (seed: Int) {
@@ -65,7 +69,7 @@ test "however much is inserted among look-alikes, and wherever, none is moved" (
   }
 
   invented = returned.size - originals.size
-  expect align(originals, returned).counts()
+  expect aligned(originals, returned).counts()
     == Counts { intact: originals.size, altered: 0, lost: 0, invented, moved: 0 }
 }
 
@@ -76,7 +80,7 @@ test "every record on either side is accounted for once" (
   originals: List<Record>,
   returned: List<Record>,
 ) {
-  alignment = align(originals, returned)
+  alignment = aligned(originals, returned)
   expect alignment.fates.size == originals.size
 
   var accounted = copy alignment.invented, in_place = List<Size>()
@@ -108,5 +112,5 @@ test "as many records are intact as came back unchanged" (
     min(originals.count(record => record == value), returned.count(record => record == value))
   })
 
-  expect align(originals, returned).counts().intact == unchanged
+  expect aligned(originals, returned).counts().intact == unchanged
 }

@@ -6,6 +6,13 @@ pub data Ends { front: Size, back: Size }
 // If the two ends would overlap, the front gets the records that they share.
 pub fn find_equal_ends<R: Equal>(originals: [R], returned: [R]) -> Ends {
   claim result.are_equal_in(originals, returned)
+  claim every other: Ends {
+    if other.are_equal_in(originals, returned) {
+      other.front <= result.front
+        and (other.back <= result.back
+          or result.front + result.back == min(originals.size, returned.size))
+    }
+  }
 
   shorter = min(originals.size, returned.size)
   var front = 0, back = 0

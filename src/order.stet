@@ -61,6 +61,22 @@ pub proof fn trim_ends<R: Exact + Equal>(part: [R], whole: [R], front: Size, bac
   }
 }
 
+// A list with one stretch left out, which would start at `gap`.
+pub proof fn one_gap<R: Exact + Equal>(part: [R], whole: [R], gap: Int) {
+  claim if part.size <= whole.size and every at, item in part {
+    item == whole[if at < gap { at } else { at + whole.size - part.size }]
+  } {
+    is_subsequence(part, whole)
+  }
+
+  decreases whole.size
+
+  if 0 < part.size <= whole.size {
+    one_gap(part[1..], whole[1..], gap - 1)
+    one_gap(part, whole[1..], gap)
+  }
+}
+
 // Only the whole list has nothing left out.
 pub proof fn nothing_left_out<R: Exact + Equal>(part: [R], whole: [R]) {
   claim (part == whole) == (is_subsequence(part, whole) and part.size == whole.size)

@@ -3,7 +3,10 @@
 import ./alignment { Fate }
 import ./changes { find_lone_change }
 import ./order { is_subsequence, match_first, nothing_left_out }
-import ./reading { Reading, hides_lone_change, hides_wrong_record, trusted_are_true }
+import ./reading {
+  Reading, flagged_stretch_hides_nothing, flags_one_stretch, hides_lone_change, hides_wrong_record,
+  trusted_are_true,
+}
 
 // These are in order, from best to worst.
 pub table Outcome    | label: Str {
@@ -56,6 +59,10 @@ pub fn classify<R: Equal + Owned>(
 ) -> Outcome {
   claim if hides_wrong_record(reading, originals) { result is :silent_corruption }
   claim if hides_lone_change(reading, originals) { result is :silent_corruption }
+  claim if flags_one_stretch(reading, originals) and not hides_change(reading, fates) {
+    result is not :silent_corruption
+  }
+
   claim if is_subsequence(reading.records, originals) {
     result is not :silent_corruption | :flagged_corruption
   }
@@ -65,6 +72,7 @@ pub fn classify<R: Equal + Owned>(
   }
 
   proof trusted_are_true(reading, 0, originals)
+  proof flagged_stretch_hides_nothing(reading, originals)
   proof nothing_left_out(reading.records, originals)
   if not follows(originals, reading, skips_suspects: true) { return :silent_corruption }
 

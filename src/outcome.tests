@@ -14,7 +14,7 @@ fn outcome_of(script: Str, extra_loss: Size = 0) -> Outcome {
     }
   }
 
-  classify("abc".bytes, reading, align("abc".bytes, reading.records).fates, extra_loss)
+  classify("abc".bytes, reading, align("abc".bytes, reading).fates, extra_loss)
 }
 
 expect outcome_of("abc") == :harmless
@@ -59,7 +59,7 @@ test "corruption is found in every short reading that has it, and in no other" {
       }
     }
 
-    fates = align(originals, reading.records).fates
+    fates = align(originals, reading).fates
     has_silent_change = any at in 0..size {
       fates.get(at) == :altered(at) and (digits >> (3 * at)) & 4 == 0
     }

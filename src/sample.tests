@@ -1,4 +1,5 @@
 import ./alignment { align }
+import ./reading { Reading }
 
 // Each letter is a record, stored in one byte.
 fn extra_loss(originals: Str, damage: Damage, returned: Str, has_spans: Bool = true) -> Size {
@@ -11,7 +12,7 @@ fn extra_loss(originals: Str, damage: Damage, returned: Str, has_spans: Bool = t
 }
 
 fn extra_loss_of(sample: Sample<u8>, damage: Damage, returned: Str) -> Size {
-  alignment = align(sample.records, returned.bytes)
+  alignment = align(sample.records, Reading.of(copy returned.bytes))
   count_extra_loss(sample, damage, alignment.fates, alignment.counts())
 }
 

@@ -37,7 +37,7 @@ pub fn judge<R: Key + Copy + Owned>(
   claim identical(result.reading, old reading)
   claim result.is_fair(sample.records) and result.trial.outcome is not :crashed
 
-  alignment = align(sample.records, reading.records)
+  alignment = align(sample.records, reading)
   counts = alignment.counts()
   extra_loss = count_extra_loss(sample, damage, alignment.fates, counts)
   outcome = classify(sample.records, reading, alignment.fates, extra_loss)
