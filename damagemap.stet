@@ -4,7 +4,7 @@
 pub module
 
 import tasks { Limits }
-import ./src/alignment
+import ./src/alignment { Pairing }
 import ./src/damage as damages
 import ./src/map as maps
 import ./src/outcome { describes, hides_change }
@@ -14,7 +14,7 @@ import ./src/reading as readings { flags_one_stretch, hides_lone_change, hides_w
 import ./src/regions
 import ./src/sample as samples
 import ./src/span as byte_spans
-import ./src/trial as trials { judge, judge_crash }
+import ./src/trial as trials { Verdict, judge, judge_crash }
 
 // What a caller supplies.
 pub type Sample<R: Owned> = samples.Sample<R>
@@ -98,7 +98,7 @@ pub fn survey<R: Key + Copy + Owned, E: Copy>(
   var made = List<Trial>(), excluded = List<Damage>()
   for damage in planned_damage(plan, sample.encoding.size, sample.spans else []) {
     match run_trial(sample, reader, damage, limits) {
-      some(examination) => made.push(examination.trial)
+      some(verdict) => made.push(verdict.trial)
       none => excluded.push(damage)
     }
   }
@@ -160,7 +160,8 @@ pub fn examine<R: Key + Copy + Owned, E: Copy>(
   }
 
   check_sample(sample, reader, limits)
-  run_trial(sample, reader, damage, limits)
+  verdict = try run_trial(sample, reader, damage, limits)
+  verdict.into_examination()
 }
 
 fn run_trial<R: Key + Copy + Owned, E: Copy>(
@@ -168,7 +169,7 @@ fn run_trial<R: Key + Copy + Owned, E: Copy>(
   reader: concurrent fn([u8]) -> Reading<R> fails E,
   damage: Damage,
   limits: Limits,
-) -> Examination<R>? fails E | Problem {
+) -> Verdict<R>? fails E | Problem {
   claim if succeeds { (result is not none) == damage.changes(sample.encoding) }
   claim if succeeds and result is some(found) {
     found.trial.damage == damage and found.trial.counts.originals() == sample.records.size
@@ -235,10 +236,10 @@ spec fn Call.bears_out<R: Equal + Owned>(self, trial: Trial, originals: [R]) -> 
     :returned(reading) => (trial.outcome is :silent_corruption
         or not (hides_wrong_record(reading, originals) or hides_lone_change(reading, originals)))
       and (trial.outcome is not :silent_corruption or not flags_one_stretch(reading, originals))
-      and any aligned: Alignment {
-        aligned.is_faithful(originals, reading.records)
-          and trial.counts.are_of(aligned)
-          and describes(trial.outcome, originals, reading, aligned.fates, trial.extra_loss)
+      and any pairing: Pairing {
+        pairing.is_faithful(originals, reading.records)
+          and trial.counts.are_of(pairing.fates, pairing.moved, reading.records.size)
+          and describes(trial.outcome, originals, reading, pairing.fates, trial.extra_loss)
       }
     :crashed(_) => trial.outcome is :crashed and trial.counts.lost == originals.size
   }

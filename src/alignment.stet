@@ -21,9 +21,13 @@ pub fn Counts.loss(self) -> Int { @altered + @lost }
 
 pub spec fn Counts.originals(self) -> Int { @intact + @altered + @lost }
 
-pub fn Alignment.counts(self) -> Counts {
+// An alignment that doesn't list the invented records, since there can be many millions of them.
+// They're the returned records that aren't paired.
+pub data Pairing { fates: List<Fate>, is_paired: List<Bool>, moved: List<Size> }
+
+pub fn Pairing.counts(self) -> Counts {
   claim result.originals() == @fates.size
-  claim result.are_of(self)
+  claim result.are_of(@fates, @moved, @is_paired.size)
 
   intact = @fates.count(fate => fate is :intact(_))
   altered = @fates.count(fate => fate is :altered(_))
@@ -31,9 +35,16 @@ pub fn Alignment.counts(self) -> Counts {
     intact,
     altered,
     lost: @fates.size - intact - altered,
-    invented: @invented.size,
+    invented: @is_paired.size - intact - altered,
     moved: @moved.size,
   }
+}
+
+pub fn Pairing.into_alignment(take self) -> Alignment {
+  claim result.fates == old @fates and result.moved == old @moved
+  claim if is_pairing(old @fates, old @is_paired) { result.lists_invented((old @is_paired).size) }
+
+  Alignment { fates: @fates, invented: unpaired(@is_paired), moved: @moved }
 }
 
 // The indexes of an original and of a returned record.
@@ -41,7 +52,7 @@ data Pair { original: Size, returned: Size }
 
 // Equal records are paired first, in order where possible. Of the rest, a returned record that's in
 // a missing original's place is that record, altered.
-pub fn align<R: Key + Copy + Owned>(originals: [R], reading: Reading<R>) -> Alignment {
+pub fn align<R: Key + Copy + Owned>(originals: [R], reading: Reading<R>) -> Pairing {
   claim result.is_faithful(originals, reading.records)
   claim if flags_one_stretch(reading, originals) {
     every fate in result.fates {
@@ -65,14 +76,13 @@ pub fn align<R: Key + Copy + Owned>(originals: [R], reading: Reading<R>) -> Alig
     is_paired[anchor.returned] = true
   }
 
-  if anchors.size == returned.size { return Alignment { fates, invented: [], moved: [] } }
-  if anchors.size == originals.size {
-    return Alignment { fates, invented: unpaired(is_paired), moved: [] }
+  if anchors.size == min(originals.size, returned.size) {
+    return Pairing { fates, is_paired, moved: [] }
   }
 
   moved = pair_moved(originals, returned, edit fates, edit is_paired)
   pair_altered(anchors, edit fates, edit is_paired)
-  Alignment { fates, invented: unpaired(is_paired), moved }
+  Pairing { fates, is_paired, moved }
 }
 
 // Pairs equal records, in order. A diff comes last, since a long one may not be the shortest. It
@@ -291,19 +301,42 @@ fn unpaired(is_paired: [Bool]) -> List<Size> {
   indexes
 }
 
-pub spec fn Counts.are_of(self, alignment: Alignment) -> Bool {
-  @intact == alignment.fates.count(fate => fate is :intact(_))
-    and @altered == alignment.fates.count(fate => fate is :altered(_))
-    and @lost == alignment.fates.count(fate => fate is :lost)
-    and @invented == alignment.invented.size
-    and @moved == alignment.moved.size
+pub spec fn Counts.are_of(self, fates: [Fate], moved: [Size], returned_size: Int) -> Bool {
+  @intact == fates.count(fate => fate is :intact(_))
+    and @altered == fates.count(fate => fate is :altered(_))
+    and @lost == fates.count(fate => fate is :lost)
+    and @intact + @altered + @invented == returned_size
+    and @moved == moved.size
+}
+
+pub spec fn Pairing.is_faithful<R: Equal>(self, originals: [R], returned: [R]) -> Bool {
+  are_faithful(@fates, @moved, originals, returned)
+    and @is_paired.size == returned.size
+    and is_pairing(@fates, @is_paired)
+}
+
+pub spec fn Alignment.is_faithful<R: Equal>(self, originals: [R], returned: [R]) -> Bool {
+  are_faithful(@fates, @moved, originals, returned) and @lists_invented(returned.size)
+}
+
+// The invented records are just the returned ones that stand for no original.
+spec fn Alignment.lists_invented(self, returned_size: Int) -> Bool {
+  @fates.count(fate => fate is not :lost) + @invented.size == returned_size and every index: Size {
+    @invented.has(index)
+      == (index < returned_size and not any fate in @fates { fate.stands_for(index) })
+  }
 }
 
 // Each original has one fate, and the records bear it out.
-pub spec fn Alignment.is_faithful<R: Equal>(self, originals: [R], returned: [R]) -> Bool {
-  if @fates.size != originals.size { return false }
+spec fn are_faithful<R: Equal>(
+  fates: [Fate],
+  moved: [Size],
+  originals: [R],
+  returned: [R],
+) -> Bool {
+  if fates.size != originals.size { return false }
 
-  fates_are_true = every at, fate in @fates {
+  fates_are_true = every at, fate in fates {
     match fate {
       :intact(index) => index < returned.size and returned[index] == originals[at]
       :altered(index) => index < returned.size and returned[index] != originals[at]
@@ -312,27 +345,24 @@ pub spec fn Alignment.is_faithful<R: Equal>(self, originals: [R], returned: [R])
   }
 
   // If an original isn't intact, any copy of it that came back is another, equal original.
-  no_survivor_is_missed = every at, fate in @fates {
+  no_survivor_is_missed = every at, fate in fates {
     every index, record in returned {
-      if fate is not :intact(_) and record == originals[at] { @fates.has(:intact(index)) }
+      if fate is not :intact(_) and record == originals[at] { fates.has(:intact(index)) }
     }
-  }
-
-  the_rest_are_invented = every index: Size {
-    @invented.has(index)
-      == (index < returned.size and not any fate in @fates { fate.stands_for(index) })
   }
 
   // True records that came back in order are never made to look wrong.
   loss_is_only_loss = if is_subsequence(returned, originals) {
-    @invented.size == 0 and @moved.size == 0 and every fate in @fates { fate is not :altered(_) }
+    fates.count(fate => fate is not :lost) == returned.size
+      and moved.size == 0
+      and every fate in fates { fate is not :altered(_) }
   } else {
     true
   }
 
   // Nor are they if all came back in order, with others among them.
   gain_is_only_gain = if is_subsequence(originals, returned) {
-    @moved.size == 0 and every fate in @fates { fate is :intact(_) }
+    moved.size == 0 and every fate in fates { fate is :intact(_) }
   } else {
     true
   }
@@ -341,9 +371,7 @@ pub spec fn Alignment.is_faithful<R: Equal>(self, originals: [R], returned: [R])
     and loss_is_only_loss
     and gain_is_only_gain
     and no_survivor_is_missed
-    and share_no_record(@fates)
-    and the_rest_are_invented
-    and @fates.count(fate => fate is not :lost) + @invented.size == returned.size
+    and share_no_record(fates)
 }
 
 spec fn Fate.stands_for(self, index: Int) -> Bool {

@@ -1,6 +1,6 @@
 // Judges what a reader returned after one act of damage.
 
-import ./alignment { Alignment, Counts, align }
+import ./alignment { Alignment, Counts, Fate, Pairing, align }
 import ./damage { Damage }
 import ./outcome { Outcome, classify, describes, hides_change }
 import ./reading { Reading, flags_one_stretch, hides_lone_change, hides_wrong_record }
@@ -12,11 +12,18 @@ pub data Trial { damage: Damage, outcome: Outcome, counts: Counts, extra_loss: S
 // A trial with its evidence, which is too large for a map to keep.
 pub data Examination<R: Owned> { trial: Trial, reading: Reading<R>, alignment: Alignment }
 
+// The same, without the list of invented records, which a survey has no use for.
+pub data Verdict<R: Owned> { trial: Trial, reading: Reading<R>, pairing: Pairing }
+
+pub fn Verdict.into_examination(take self) -> Examination<R> {
+  Examination { trial: @trial, reading: @reading, alignment: @pairing.into_alignment() }
+}
+
 pub fn judge<R: Key + Copy + Owned>(
   sample: Sample<R>,
   damage: Damage,
   take reading: Reading<R>,
-) -> Examination<R> {
+) -> Verdict<R> {
   claim result.trial.damage == damage and result.trial.counts.originals() == sample.records.size
   claim if hides_wrong_record(result.reading, sample.records) {
     result.trial.outcome is :silent_corruption
@@ -26,7 +33,7 @@ pub fn judge<R: Key + Copy + Owned>(
     result.trial.outcome is :silent_corruption
   }
 
-  claim if hides_change(result.reading, result.alignment.fates) {
+  claim if hides_change(result.reading, result.pairing.fates) {
     result.trial.outcome is :silent_corruption
   }
 
@@ -37,12 +44,12 @@ pub fn judge<R: Key + Copy + Owned>(
   claim identical(result.reading, old reading)
   claim result.is_fair(sample.records) and result.trial.outcome is not :crashed
 
-  alignment = align(sample.records, reading)
-  counts = alignment.counts()
-  extra_loss = count_extra_loss(sample, damage, alignment.fates, counts)
-  outcome = classify(sample.records, reading, alignment.fates, extra_loss)
+  pairing = align(sample.records, reading)
+  counts = pairing.counts()
+  extra_loss = count_extra_loss(sample, damage, pairing.fates, counts)
+  outcome = classify(sample.records, reading, pairing.fates, extra_loss)
   trial = Trial { damage, outcome, counts, extra_loss }
-  Examination { trial, reading, alignment }
+  Verdict { trial, reading, pairing }
 }
 
 // A reader that crashed returned nothing, so all of the records are lost.
@@ -50,24 +57,39 @@ pub fn judge_crash<R: Key + Copy + Owned>(
   sample: Sample<R>,
   damage: Damage,
   reason: Str,
-) -> Examination<R> {
+) -> Verdict<R> {
   claim result.trial.damage == damage and result.is_fair(sample.records)
   claim result.trial.outcome is :crashed and result.trial.counts.lost == sample.records.size
 
-  var examination = judge(sample, damage, Reading<R>.refused(reason))
-  examination.trial.outcome = :crashed
-  examination
+  var verdict = judge(sample, damage, Reading<R>.refused(reason))
+  verdict.trial.outcome = :crashed
+  verdict
+}
+
+pub spec fn Verdict.is_fair<R: Equal + Owned>(self, originals: [R]) -> Bool {
+  @pairing.is_faithful(originals, @reading.records)
+    and @trial.fits(originals, @reading, @pairing.fates, @pairing.moved)
+}
+
+pub spec fn Examination.is_fair<R: Equal + Owned>(self, originals: [R]) -> Bool {
+  @alignment.is_faithful(originals, @reading.records)
+    and @trial.fits(originals, @reading, @alignment.fates, @alignment.moved)
+    and @trial.counts.invented == @alignment.invented.size
 }
 
 // The trial's counts and outcome are the ones that its reading calls for.
-pub spec fn Examination.is_fair<R: Equal + Owned>(self, originals: [R]) -> Bool {
-  outcome_fits = if @trial.outcome is :crashed {
-    @reading.records.size == 0
+spec fn Trial.fits<R: Equal + Owned>(
+  self,
+  originals: [R],
+  reading: Reading<R>,
+  fates: [Fate],
+  moved: [Size],
+) -> Bool {
+  outcome_fits = if @outcome is :crashed {
+    reading.records.size == 0
   } else {
-    describes(@trial.outcome, originals, @reading, @alignment.fates, @trial.extra_loss)
+    describes(@outcome, originals, reading, fates, @extra_loss)
   }
 
-  outcome_fits
-    and @alignment.is_faithful(originals, @reading.records)
-    and @trial.counts.are_of(@alignment)
+  outcome_fits and @counts.are_of(fates, moved, reading.records.size)
 }
