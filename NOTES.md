@@ -56,6 +56,8 @@
   If several originals are missing there, the first ones are taken to be altered.
 - If a reader warns about all that it makes of one damaged stretch, only those records stand for altered
   originals.
+- If a reading is over twice as long as the sample and 10,000 records more, and lacks some original or has
+  it out of order, a true record that lies between two floods of its own value may count as moved.
 - Of equal records, the lost ones are taken to be those that the damage hit. If only true records come
   back, in order, that's done just as far as their order allows.
 - Sectors are counted from byte 0, even if the plan's range starts elsewhere.

@@ -118,6 +118,11 @@ minute. For more, set `span` or `stride`: 40,000 records in 1 MiB, with a block 
 took 2 to 8 seconds. It's far slower if one flip changes most of many look-alike records: 4,000 one-byte
 deltas took a minute.
 
+**A damaged count** can make a reader return many millions of records. If it stays within its limits, that
+reading is judged like any other, in about one more byte for each record. A run-length encoding of 100 bytes,
+whose readings had up to 134 million records, took 3 seconds and 260 MiB. **`examine` may need far more
+memory,** since it lists each invented record: over 1 GiB for that reading.
+
 **Limits** are optional too. By default, each call of the reader gets **2 seconds of CPU time and 256 MiB
 of memory**, in `survey` and in `examine`. A trial that goes over either is a crash, and the survey goes
 on. A reader that goes over them on the undamaged encoding is refused with `:valid_encoding_refused`, whose
@@ -275,7 +280,7 @@ every byte of its blocks:
 - They're about calls that return. They don't say that a survey succeeds, or how much time or memory it takes.
 - The function that runs the reader in a task of its own is proved to be given your limits, or the defaults
   if you pass none. That it enforces them is only tested. They limit the reader alone, and not the work of
-  judging what it returns, which can take gigabytes if damage makes it return many millions of records.
+  judging what it returns. That a survey judges a huge reading in little memory is only tested.
 - Generic code is proved for the readers in this package, and for Text records, or in places Int. For your
   own types and readers, it's the same code but not a checked proof.
 

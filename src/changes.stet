@@ -1,5 +1,5 @@
 // Finds where two lists of records differ, without hashing all of a long list where a few were just
-// repeated or reordered.
+// repeated or reordered, or diffing all of a huge reading.
 
 import diff { ItemChange }
 import ./ends { find_equal_ends }
@@ -11,6 +11,10 @@ const most_rearranged = 512
 // The records that are diffed on each side of a change, so that a diff nearly always makes the same
 // choice among equal records as it would in the whole list.
 const context = 1000
+
+// A diff takes tens of bytes for each record. So a reading with over twice as many records as the
+// originals, and this many more, is thinned first.
+const most_surplus = 10_000
 
 // The position of the one returned record that isn't the original there, if there's just one. The
 // reader may have stopped early.
@@ -32,7 +36,10 @@ pub fn find_lone_change<R: Equal>(originals: [R], returned: [R]) -> Size? {
   changed
 }
 
+// Some of a huge reading's added records are left out of the result.
 pub fn find_changes<R: Key + Copy + Owned>(originals: [R], returned: [R]) -> List<ItemChange> {
+  if returned.size > 2 * originals.size + most_surplus { return diff_thinned(originals, returned) }
+
   (front, back) = ends_to_skip(originals, returned) else return diff.items(originals, returned)
   before_end = originals.size - back
   after_end = returned.size - back
@@ -48,6 +55,47 @@ pub fn find_changes<R: Key + Copy + Owned>(originals: [R], returned: [R]) -> Lis
 
   for at in 0..back { changes.push(:same(before_end + at, after_end + at)) }
   changes
+}
+
+// Diffs just the records near each end, and the first and the last copies of each value, as many as
+// the originals have. Those include the true records before, between and after inserted stretches.
+fn diff_thinned<R: Key + Copy + Owned>(originals: [R], returned: [R]) -> List<ItemChange> {
+  var kept = outer_copies(originals, returned, from_back: false)
+    + outer_copies(originals, returned, from_back: true)
+  for at in 0..originals.size { kept.extend([at, returned.size - 1 - at]) }
+  kept.sort()
+  kept.dedup()
+
+  diff.items(originals, kept.map(index => returned[index])).map(change => match change {
+    :same(before, after) => ItemChange.same(before, kept[after])
+    :removed(before) => :removed(before)
+    :added(after) => :added(kept[after])
+  })
+}
+
+// For each original, the index of another equal record, if there's one left.
+fn outer_copies<R: Key + Copy + Owned>(
+  originals: [R],
+  returned: [R],
+  from_back: Bool,
+) -> List<Size> {
+  var wanted = Map<R, Int>(), indexes = List<Size>(), unwanted: Size? = none
+  for record in originals { wanted.increment(record) }
+  for step in 0..returned.size {
+    index = if from_back { returned.size - 1 - step } else { step }
+
+    // This saves hashing the rest of a long run.
+    if unwanted is some(other) and returned[other] == returned[index] { continue }
+
+    if edit wanted.get(returned[index]) is some(left) and left > 0 {
+      left -= 1
+      indexes.push(index)
+    } else {
+      unwanted = index
+    }
+  }
+
+  indexes
 }
 
 // How many equal records at the front and at the back a diff can leave out. That can change how it

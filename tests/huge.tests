@@ -87,6 +87,6 @@ test "examining one gives the same trial, and lists each invented record" {
 
   expect found.trial == judge_cheaply(damaged)
   expect found.trial.counts
-    == Counts { intact: 29, altered: 1, lost: 0, invented: flood_size, moved: 0 }
-  expect found.alignment.invented == List.filled_by(flood_size, at => 14 + at)
+    == Counts { intact: 29, altered: 0, lost: 1, invented: flood_size + 1, moved: 0 }
+  expect found.alignment.invented == [0] + List.filled_by(flood_size, at => 14 + at)
 }
