@@ -10,7 +10,7 @@ Add the package to your program:
     stet add path/to/this/folder local/damagemap
 
 In package.stet, put `may use tasks` on an indented line below its entry. That lets it survive a
-reader that panics.
+reader that panics, unless it's editing a shared value then (see Limits).
 
 ```stet
 import local/damagemap { Plan, Reading, Sample, survey }
@@ -142,6 +142,10 @@ Limits that you pass replace both defaults. To change one and keep the other, st
 - If the survey runs inside a task whose own memory limit stops the reader, that counts as a crash too.
 - The runtime can't stop a reader while it's editing a shared value, and doesn't count what it leaves
   in one, or a child process (`stet doc TASKS.limits`).
+- **A reader that panics while it edits a shared value ends the whole program,** with exit code 101 and no
+  map. That's in a shared type's `edit self` method, a shared port's, or an `atomic` block. To avoid it, decode
+  into the reader's own variables, and hand the shared value only finished results, in an edit that can't
+  panic. Or give each call its own copy of the state.
 - In a test, call `sim.allow_panics` first, or a crash fails the test.
 
 ## What you get
@@ -289,7 +293,7 @@ every byte of its blocks:
   what order; how many losses are extra; whether a missing record is called altered or lost; that a region
   of `regions()` is as long as it can be, and shows no larger a loss than its trials; and the printed report.
 - By examples: the printed report by sector; that the reader's results and warnings get out of its task;
-  that a panic, or going over the CPU or memory limit, is a crash; that a reader within its limits gets the
+  that a panic, or going over the CPU or memory limit, is a crash; that a panic in a shared edit ends the program; that a reader within its limits gets the
   same map as with none; that canceled work is `:interrupted`, and a reader that other work left no room
   for is `:short_of_memory`; which other records are moved; that good samples and swaps are accepted and bad ones
   refused; and that the ranking is the one on this page.

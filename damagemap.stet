@@ -47,7 +47,7 @@ pub const default_limits: Limits = Limits { cpu: :total(2s), memory: 256 << 20 }
 //
 // The reader reports damage in its Reading. If it fails instead, that's taken for trouble of its
 // own, such as a full disk, and ends the survey. If it panics or goes over `limits`, that trial is
-// a crash.
+// a crash. But a panic while it edits a shared value ends the whole program (see README.md).
 pub fn survey<R: Key + Copy + Owned, E: Copy>(
   sample: Sample<R>,
   reader: concurrent fn([u8]) -> Reading<R> fails E,
