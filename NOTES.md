@@ -1,11 +1,7 @@
 # Notes
 
 ## Open questions
-- **Should a sector that was only partly tested be shown whole?** The ticket for sectors says that a sector
-  shows the worst of the trials that tested any of its bytes. Shown whole, it would give an outcome to
-  bytes that no trial tested, against rule 4 and SPEC.md. So rule 4 is kept: the sector's tested bytes show
-  its worst, and the others stay untested. The price is that a region can start or end inside a sector, and
-  that a survey with a stride gets no shorter by sector. Showing it whole needs an exception to rule 4.
+None.
 
 ## Rules that must always hold
 1. A changed or invented record that comes back without a warning is always called silent corruption,
@@ -38,7 +34,7 @@
 - Extra losses go by spans: a loss is extra if the damage didn't hit that record's bytes. Without spans,
   every loss after the first is extra.
 - Repeated and reordered records are wrong data. Where order doesn't matter, the caller sorts the records
-  on both sides.
+  on both sides, though that can bring a false charge (see README.md).
 - A trial has one act of damage, made on a fresh copy of the encoding.
 - A cut is shown at the first byte that it removes, and tests no other byte.
 - Damage to a block or a run tests all of it, even a byte that keeps its value or lies between two of the

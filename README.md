@@ -198,8 +198,8 @@ bytes, often pass for each other, which makes losses look smaller. Long, unrelat
 - Beyond those two rules, values may not show which is wrong, so the alignment decides. **It's silent
   corruption if an original is altered, and the record in its stead is at the same position and has no
   warning.** That can err either way: it can excuse a silent change, or accuse a reader that warned about every
-  wrong record. The alignment can also call a record with no warning invented or moved, or put it in an original's
-  stead at another position, while the outcome is `:flagged_corruption`.
+  wrong record. The alignment can also call a record with no warning invented or moved, or put it in an
+  original's stead at another position, while the outcome is `:flagged_corruption`.
 
 **Sorting the records can bring a false charge,** since it moves a wrong record into a true one's place. If
 4, 7, 6, 5 comes back as 4, a 6 with a warning, 6, 5, that's flagged corruption. Sorted on both sides, it
@@ -232,7 +232,8 @@ cut the tail    0..77  silent loss                 6
 
 ## What's proved
 All of this goes by the records' values. A changed record that equals another original can pass for that
-one, and the trial can then show a better outcome or a smaller loss than it should.
+one, and the trial can then show a better outcome or a smaller loss than it should. A true record can also
+get the blame for an equal one that's wrong.
 
 **Of every trial that `survey` or `examine` returns:**
 - It's judged by what the reader returned for that trial's damaged bytes. It's `:crashed` exactly when that
@@ -251,7 +252,8 @@ one, and the trial can then show a better outcome or a smaller loss than it shou
   the extra losses, which tells `:noticed` from `:extra_loss`, is only tested.
 - A reader that returns only true records, in order, is never accused of corruption, and none of its
   records is counted as altered, invented or moved.
-- If all of the originals come back in order, with or without others among them, all are intact and none is moved.
+- If all of the originals come back in order, with or without others among them, all are intact and
+  none is moved.
 - Each original is counted once. An intact one came back equal, and an altered one has a different
   record in its stead. Each returned record stands for one original, or else is invented. An original
   is only altered or lost if every equal record that came back stands for another, intact one.

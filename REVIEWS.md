@@ -1,4 +1,6 @@
 # Reviews
+The four bugs below have since been fixed. README.md now warns of sorting and of a panic in a shared edit, and
+the owner has settled that a partly tested sector isn't shown whole.
 
 ## 2027-01-09, of 7240f4c
 I called the package from a program that added it as README.md says, built and run on the real runtime.
