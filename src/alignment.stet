@@ -163,7 +163,6 @@ fn pair_as_subsequence<R: Equal>(originals: [R], returned: [R]) -> List<Pair>? {
 
   var pairs = List<Pair>()
   for index, original in originals {
-    invariant pairs.size <= returned.size and are_anchors(pairs, originals, returned)
     invariant every pair in pairs { pair.original < index and pair.returned < pairs.size }
     invariant is_subsequence(returned, originals)
       == is_subsequence(returned[pairs.size..], originals[index..])

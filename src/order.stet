@@ -53,7 +53,6 @@ pub proof fn trim_ends<R: Exact + Equal>(part: [R], whole: [R], front: Size, bac
   decreases whole.size
 
   if front > 0 {
-    drop_first(part, whole[1..])
     trim_ends(part[1..], whole[1..], front - 1, back)
   } else if back < part.size <= whole.size {
     trim_ends(part[1..], whole[1..], 0, back)
