@@ -238,7 +238,7 @@ spec fn Call.bears_out<R: Equal + Owned>(self, trial: Trial, originals: [R]) -> 
       and (trial.outcome is not :silent_corruption or not flags_one_stretch(reading, originals))
       and any pairing: Pairing {
         pairing.is_faithful(originals, reading.records)
-          and trial.counts.are_of(pairing.fates, pairing.moved, reading.records.size)
+          and trial.counts.add_up(pairing.fates, pairing.moved, reading.records.size)
           and describes(trial.outcome, originals, reading, pairing.fates, trial.extra_loss)
       }
     :crashed(_) => trial.outcome is :crashed and trial.counts.lost == originals.size

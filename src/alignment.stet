@@ -21,23 +21,28 @@ pub fn Counts.loss(self) -> Int { @altered + @lost }
 
 pub spec fn Counts.originals(self) -> Int { @intact + @altered + @lost }
 
+pub fn Alignment.counts(self) -> Counts {
+  claim result.originals() == @fates.size
+  claim result.are_of(self)
+
+  count_fates(@fates, @invented.size, @moved.size)
+}
+
+fn count_fates(fates: [Fate], invented: Size, moved: Size) -> Counts {
+  intact = fates.count(fate => fate is :intact(_))
+  altered = fates.count(fate => fate is :altered(_))
+  Counts { intact, altered, lost: fates.size - intact - altered, invented, moved }
+}
+
 // An alignment that doesn't list the invented records, since there can be many millions of them.
 // They're the returned records that aren't paired.
 pub data Pairing { fates: List<Fate>, is_paired: List<Bool>, moved: List<Size> }
 
 pub fn Pairing.counts(self) -> Counts {
   claim result.originals() == @fates.size
-  claim result.are_of(@fates, @moved, @is_paired.size)
+  claim result.add_up(@fates, @moved, @is_paired.size)
 
-  intact = @fates.count(fate => fate is :intact(_))
-  altered = @fates.count(fate => fate is :altered(_))
-  Counts {
-    intact,
-    altered,
-    lost: @fates.size - intact - altered,
-    invented: @is_paired.size - intact - altered,
-    moved: @moved.size,
-  }
+  count_fates(@fates, @is_paired.size - @fates.count(fate => fate is not :lost), @moved.size)
 }
 
 pub fn Pairing.into_alignment(take self) -> Alignment {
@@ -331,7 +336,11 @@ fn unpaired(is_paired: [Bool]) -> List<Size> {
   indexes
 }
 
-pub spec fn Counts.are_of(self, fates: [Fate], moved: [Size], returned_size: Int) -> Bool {
+pub spec fn Counts.are_of(self, alignment: Alignment) -> Bool {
+  @add_up(alignment.fates, alignment.moved, @intact + @altered + alignment.invented.size)
+}
+
+pub spec fn Counts.add_up(self, fates: [Fate], moved: [Size], returned_size: Int) -> Bool {
   @intact == fates.count(fate => fate is :intact(_))
     and @altered == fates.count(fate => fate is :altered(_))
     and @lost == fates.count(fate => fate is :lost)

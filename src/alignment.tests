@@ -4,10 +4,6 @@ fn aligned<R: Key + Copy + Owned>(originals: [R], returned: [R]) -> Alignment {
   align(originals, Reading.of(copy returned)).into_alignment()
 }
 
-fn counts<R: Key + Copy + Owned>(originals: [R], returned: [R]) -> Counts {
-  align(originals, Reading.of(copy returned)).counts()
-}
-
 // Each letter is a record. Shows each original as intact (=), altered (~) or lost (-).
 fn fates(originals: Str, returned: Str) -> Text {
   var marks = ""
@@ -50,7 +46,7 @@ test "a record that's out of order is intact and moved" {
 test "a large, scattered loss among look-alikes is only a loss" {
   originals = List.filled_by(6000, index => index * index / 7 % 3)
   returned = List.filled_by(3000, index => originals[index * 2])
-  expect counts(originals, returned)
+  expect aligned(originals, returned).counts()
     == Counts { intact: 3000, altered: 0, lost: 3000, invented: 0, moved: 0 }
 }
 
@@ -58,7 +54,7 @@ test "a diff that's too long to be the shortest still finds every record that ca
   originals =
     List.filled_by(6000, index => if index % 5 == 0 { index } else { index * index / 7 % 3 })
   returned = List.filled_by(3000, index => if index % 3 == 0 { -1 } else { originals[index * 2] })
-  expect counts(originals, returned).intact == 2000
+  expect aligned(originals, returned).counts().intact == 2000
 }
 
 test "however much is inserted among look-alikes, and wherever, none is moved" (seed: Int) {
@@ -73,7 +69,7 @@ test "however much is inserted among look-alikes, and wherever, none is moved" (
   }
 
   invented = returned.size - originals.size
-  expect counts(originals, returned)
+  expect aligned(originals, returned).counts()
     == Counts { intact: originals.size, altered: 0, lost: 0, invented, moved: 0 }
 }
 
@@ -116,5 +112,5 @@ test "as many records are intact as came back unchanged" (
     min(originals.count(record => record == value), returned.count(record => record == value))
   })
 
-  expect counts(originals, returned).intact == unchanged
+  expect aligned(originals, returned).counts().intact == unchanged
 }

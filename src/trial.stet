@@ -74,7 +74,7 @@ pub spec fn Verdict.is_fair<R: Equal + Owned>(self, originals: [R]) -> Bool {
 pub spec fn Examination.is_fair<R: Equal + Owned>(self, originals: [R]) -> Bool {
   @alignment.is_faithful(originals, @reading.records)
     and @trial.fits(originals, @reading, @alignment.fates, @alignment.moved)
-    and @trial.counts.invented == @alignment.invented.size
+    and @trial.counts.are_of(@alignment)
 }
 
 // The trial's counts and outcome are the ones that its reading calls for.
@@ -91,5 +91,5 @@ spec fn Trial.fits<R: Equal + Owned>(
     describes(@outcome, originals, reading, fates, @extra_loss)
   }
 
-  outcome_fits and @counts.are_of(fates, moved, reading.records.size)
+  outcome_fits and @counts.add_up(fates, moved, reading.records.size)
 }

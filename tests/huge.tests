@@ -85,7 +85,7 @@ test "examining one gives the same trial, and lists each invented record" {
   found = examine(sample, bytes => read_scripted(bytes, damaged), :cut_tail(0))
     else panic("a cut changes the bytes")
 
-  expect found.trial == judge_cheaply(damaged)
+  expect found.trial == judge_cheaply(damaged) and found.trial.counts == found.alignment.counts()
   expect found.trial.counts
     == Counts { intact: 29, altered: 0, lost: 1, invented: flood_size + 1, moved: 0 }
   expect found.alignment.invented == [0] + List.filled_by(flood_size, at => 14 + at)
