@@ -1,4 +1,5 @@
 // Surveys a run-length encoding, where one flipped bit makes the reader return 134 million records.
+// test/damaged_counts.sh builds and runs this.
 
 import damagemap { Counts, DamageMap, Plan, Reading, Sample, Span, survey }
 import tasks { Limits }
