@@ -1,6 +1,6 @@
 import damagemap { DamageMap, Kind, Plan }
 import system { FakeLog, FakeStdout }
-import ../tests/formats { described }
+import ../tests/helpers { described }
 
 test "numbering the entries ends silent corruption and extra loss, but a cut can still be missed" {
   var stdout = FakeStdout.new()

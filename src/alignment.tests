@@ -1,21 +1,13 @@
 import random
+import ../tests/helpers { marks }
 
 fn aligned<R: Key + Copy + Owned>(originals: [R], returned: [R]) -> Alignment {
   align(originals, Reading.of(copy returned)).into_alignment()
 }
 
-// Each letter is a record. Shows each original as intact (=), altered (~) or lost (-).
+// Each letter is a record.
 fn fates(originals: Str, returned: Str) -> Text {
-  var marks = ""
-  for fate in aligned(originals.bytes, returned.bytes).fates {
-    marks.add(match fate {
-      :intact(_) => "="
-      :altered(_) => "~"
-      :lost => "-"
-    })
-  }
-
-  marks
+  marks(aligned(originals.bytes, returned.bytes).fates)
 }
 
 expect fates("", "") == ""

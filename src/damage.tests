@@ -1,6 +1,6 @@
-fn damaged(damage: Damage) -> Text { damage.apply("abcdef").utf8_lossy() }
+import ../tests/helpers { span }
 
-fn span(start: Size, end: Size) -> Span { Span { start, end } }
+fn damaged(damage: Damage) -> Text { damage.apply("abcdef").utf8_lossy() }
 
 const middle = span(1, 3)
 

@@ -1,4 +1,4 @@
-fn span(start: Size, end: Size) -> Span { Span { start, end } }
+import ../tests/helpers { span }
 
 const everything = span(0, 12)
 

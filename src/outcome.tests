@@ -1,3 +1,4 @@
+import ../tests/helpers { can_be_picked }
 import ./alignment { align }
 
 // Each letter is a record, and the originals are "abc". A ? warns about the record after it, a *
@@ -32,14 +33,6 @@ test "an error about something else doesn't excuse a wrong record" {
 test "nor does a warning about the true record that it equals" {
   expect outcome_of(each("?aac", "b?bc", "?aa", "b?b", "c?b")) == :silent_corruption
   expect outcome_of(each("a?ac", "?bbc", "a?a")) == :flagged_corruption
-}
-
-// Tries every way of leaving records out.
-fn can_be_picked(part: [u8], whole: [u8]) -> Bool {
-  if part.is_empty() { return true }
-  any at in 0..whole.size {
-    whole[at] == part[0] and can_be_picked(part[1..], whole[at + 1..])
-  }
 }
 
 test "corruption is found in every short reading that has it, and in no other" {

@@ -1,7 +1,8 @@
 // Real readers whose wrong records equal true ones, and which of them get the blame.
 
 import damagemap { Damage, Examination, Plan, Reading, Sample, examine, survey }
-import ./formats { span, spanned }
+import ./formats { spanned }
+import ./helpers { span }
 
 // Warns about a byte that equals the one before it, and stops there.
 fn read_until_repeat(bytes: [u8]) -> Reading<u8> {

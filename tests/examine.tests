@@ -1,7 +1,8 @@
 import damagemap { Counts, Damage, Problem, Reading, Sample, Span, Trial, examine }
 import sim
 import tasks { Limits }
-import ./formats { checked, raw, read_raw, read_skipping, read_until_error, span }
+import ./formats { checked, raw, read_raw, read_skipping, read_until_error }
+import ./helpers { span }
 
 test "an examination shows what the reader said, and what became of each record" {
   damage = Damage.flip_bit(2, 0)

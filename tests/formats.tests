@@ -1,17 +1,7 @@
 // Tiny formats whose records are bytes, and whose maps can be worked out by hand.
 
-import damagemap { Reading, Region, Sample, Span }
-
-pub fn span(start: Size, end: Size) -> Span { Span { start, end } }
-
-pub fn described(regions: [Region]) -> Text {
-  regions
-    .map(region => match region.worst {
-      some(worst) => "{region.span} {worst.outcome.label} {worst.loss}"
-      none => "{region.span} untested"
-    })
-    .join(", ")
-}
+import damagemap { Reading, Sample }
+import ./helpers { span }
 
 // Each record is stored as it is.
 pub fn raw(records: [u8]) -> Sample<u8> { Sample { encoding: records, records } }
@@ -28,7 +18,7 @@ pub fn checked(records: [u8]) -> Sample<u8> {
   Sample {
     encoding: records.flat_map(record => [record, ~record]),
     records,
-    spans: List.filled_by(records.size, index => Span { start: 2 * index, end: 2 * index + 2 }),
+    spans: List.filled_by(records.size, index => span(2 * index, 2 * index + 2)),
   }
 }
 

@@ -2,6 +2,7 @@
 // didn't come back is called altered or lost.
 
 import damagemap { Counts, Damage, Examination, Plan, Reading, Sample, Span, examine, survey }
+import ./helpers { marks }
 
 // With so few values, equal records are common.
 type Record = u8 where it <= 3
@@ -179,13 +180,7 @@ test "in each gap, wrong records stand for the first missing originals" (
   }
 
   found = examined(originals, returned)
-  marks = found.alignment.fates.map(fate => match fate {
-    :intact(_) => "="
-    :altered(_) => "~"
-    :lost => "-"
-  })
-
-  expect marks.join("") == expected
+  expect marks(found.alignment.fates) == expected
   expect found.trial.counts.invented == gaps.sum(gap => max(gap.wrong - gap.missing, 0))
   expect found.trial.counts.moved == 0
 }

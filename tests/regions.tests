@@ -1,5 +1,6 @@
 import damagemap { Plan, Span, survey }
-import ./formats { checked, described, raw, read_raw, read_skipping, read_until_error }
+import ./formats { checked, raw, read_raw, read_skipping, read_until_error }
+import ./helpers { described }
 
 expect survey(raw(""), read_raw).regions() == []
 expect described(survey(raw("ab"), read_raw, Plan { kinds: [] }).regions()) == "0..2 untested"

@@ -1,5 +1,6 @@
-import damagemap { Counts, Damage, DamageMap, Kind, Outcome, Plan, Span, Trial, survey }
+import damagemap { Kind, Plan, Span, survey }
 import ./formats { checked, raw, read_raw, read_skipping }
+import ./helpers { Made, map_of, map_size, worst_outcome_of }
 
 test "a report shows the worst losses, the regions and what wasn't tested" {
   map = survey(raw("a\0b"), read_raw, Plan { kinds: [:zero_block, :cut_tail], block_size: 1 })
@@ -73,54 +74,7 @@ test "the summary's worst outcome and worst loss can come from different, later 
     .ends_with("cut the tail         3         0           2  cut at 1   silent loss    cut at 2\n")
 }
 
-type Offset = Int where 0 <= it <= 3
-type Loss = Int where 0 <= it <= 6
-
-// A trial, in a map of five bytes.
-data Made { kind: Kind, offset: Offset, is_far: Bool, outcome: Outcome, altered: Loss, lost: Loss }
-
-// The byte that a swap exchanges with the one at `offset`.
-fn Made.next(self) -> Size {
-  if @is_far { 4 } else { @offset + 1 }
-}
-
-fn Made.damage(self) -> Damage {
-  block = Span { start: @offset, end: @offset + 1 }
-  match @kind {
-    :flip_bit => :flip_bit(@offset, 0)
-    :zero_block => :zero_block(block)
-    :repeat_block => :repeat_block(block)
-    :swap_blocks => :swap_blocks(block, Span { start: @next(), end: @next() + 1 })
-    :cut_tail => :cut_tail(@offset)
-  }
-}
-
-fn Made.tests(self, byte: Int) -> Bool {
-  byte == @offset or (@kind is :swap_blocks and byte == @next())
-}
-
-fn Made.loss(self) -> Int { @altered + @lost }
-
-fn map_of(made: [Made]) -> DamageMap {
-  trials = made.map(one => Trial {
-    damage: one.damage(),
-    outcome: one.outcome,
-    counts: Counts {
-      intact: 12 - one.loss(),
-      altered: one.altered,
-      lost: one.lost,
-      invented: 0,
-      moved: 0,
-    },
-    extra_loss: 0,
-  })
-
-  DamageMap { size: 5, record_count: 12, has_spans: true, trials, excluded: [] }
-}
-
-fn worst_label(made: [Made]) -> Text {
-  Outcome.all.last_where(outcome => made.any(one => one.outcome == outcome))?.label else "untested"
-}
+fn worst_label(made: [Made]) -> Text { worst_outcome_of(made)?.label else "untested" }
 
 test "the summary shows the worst of each kind's trials" (made: List<Made>) {
   expected = Kind.all.map(kind => {
@@ -150,9 +104,9 @@ test "the report shows the worst trials of each range" (made: List<Made>) {
   var expected = List<List<Text>>()
   for kind in Kind.all {
     of_kind = made.filter(one => one.kind == kind)
-    labels = List.filled_by(5, byte => worst_label(of_kind.filter(one => one.tests(byte))))
+    labels = List.filled_by(map_size, byte => worst_label(of_kind.filter(one => one.tests(byte))))
     var start = 0
-    for end in 1..=5 {
+    for end in 1..=map_size {
       if labels.get(end) == labels.get(start) { continue }
       var row: List<Text> = ["{start}..{end}", labels[start]]
       if start == 0 { row.insert(0, kind.label) }

@@ -1,7 +1,8 @@
 // Damage that's lined up with records.
 
 import damagemap { DamageMap, Kind, Plan, Reading, Sample, Span, Trial, examine, survey }
-import ./formats { checked, read_raw, read_until_error, span, spanned }
+import ./formats { checked, read_raw, read_until_error, spanned }
+import ./helpers { span }
 
 fn listed(trials: [Trial]) -> Text { trials.map(trial => "{trial.damage}").join(", ") }
 

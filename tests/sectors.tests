@@ -1,5 +1,6 @@
-import damagemap { Counts, Damage, DamageMap, Kind, Outcome, Plan, Region, Trial, Worst, survey }
-import ./formats { checked, described, raw, read_raw, read_skipping, read_until_error, span }
+import damagemap { Kind, Plan, Region, Worst, survey }
+import ./formats { checked, raw, read_raw, read_skipping, read_until_error }
+import ./helpers { Made, described, map_of, map_size, span, worst_outcome_of }
 
 expect survey(raw(""), read_raw).sector_regions(512) == []
 expect survey(raw(""), read_raw).sector_regions_of(each(Kind.all), 512) == []
@@ -50,44 +51,10 @@ test "noticed cuts don't vouch for the cuts that weren't tried" {
     == "0..4 silent loss 2"
 }
 
-const map_size = 12
-
-type Offset = Int where 0 <= it < map_size
-type Loss = Int where 0 <= it <= 2
 type SectorSize = Int where 1 <= it <= map_size + 1
 
-// A trial, whose damage is placed by some of its `edges`.
-data Made { kind: Kind, edges: [Offset; 4], outcome: Outcome, altered: Loss, lost: Loss }
-
-fn Made.damage(self) -> Damage {
-  edges = @edges.sorted()
-  first = span(edges[0], edges[1] + 1)
-  match @kind {
-    :flip_bit => :flip_bit(@edges[0], 0)
-    :zero_block => :zero_block(first)
-    :repeat_block => :repeat_block(first)
-    :swap_blocks => :swap_blocks(first, span(edges[2] + 1, edges[3] + 1))
-    :cut_tail => :cut_tail(@edges[0])
-  }
-}
-
-fn Made.tests(self, byte: Int) -> Bool {
-  match @damage() {
-    :flip_bit(offset, _) | :cut_tail(offset) => byte == offset
-    :zero_block(block) | :repeat_block(block) => block.has(byte)
-    :swap_blocks(first, second) => first.has(byte) or second.has(byte)
-  }
-}
-
-fn Made.trial(self) -> Trial {
-  intact = 4 - @altered - @lost
-  counts = Counts { intact, altered: @altered, lost: @lost, invented: 0, moved: 0 }
-  Trial { damage: @damage(), outcome: @outcome, counts, extra_loss: 0 }
-}
-
 fn worst_of(made: [Made]) -> Worst? {
-  outcome = try Outcome.all.last_where(outcome => made.any(one => one.outcome == outcome))
-  Worst { outcome, loss: try made.map(one => one.altered + one.lost).max() }
+  Worst { outcome: try worst_outcome_of(made), loss: try made.map(one => one.loss()).max() }
 }
 
 // The regions by sector, worked out slowly from README.md's words.
@@ -110,8 +77,7 @@ fn model(made: [Made], sector_size: SectorSize) -> List<Region> {
 }
 
 test "regions by sector match a plain model" (made: List<Made>, sector_size: SectorSize) {
-  trials = made.map(one => one.trial())
-  map = DamageMap { size: map_size, record_count: 4, has_spans: true, trials, excluded: [] }
+  map = map_of(made)
   expect map.sector_regions(sector_size) == model(made, sector_size)
   for kind in Kind.all {
     expect map.sector_regions_of(kind, sector_size)

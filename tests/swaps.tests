@@ -1,7 +1,8 @@
 // Examines swaps of blocks that needn't be neighbors.
 
 import damagemap { Damage, Problem, Reading, examine }
-import ./formats { raw, read_raw, span, spanned }
+import ./formats { raw, read_raw, spanned }
+import ./helpers { span }
 
 // Returns bytes while they count up from 1.
 fn read_counting(bytes: [u8]) -> Reading<u8> {

@@ -2,6 +2,7 @@
 
 import damagemap { Outcome, Reading, Sample, examine }
 import random
+import ./helpers { can_be_picked }
 
 // With so few values, equal records are common.
 type Record = u8 where it <= 2
@@ -38,14 +39,6 @@ test "one changed record is silent corruption unless it has a warning of its own
     == if changed.is_suspect { :flagged_corruption } else { :silent_corruption }
 }
 
-// Whether the records are the originals in order, perhaps with some left out.
-fn are_true(records: [Record], originals: [Record]) -> Bool {
-  if records.is_empty() { return true }
-  any at, original in originals {
-    original == records[0] and are_true(records[1..], originals[at + 1..])
-  }
-}
-
 test "nor is it excused by a warning about another, wherever the reader stops" (
   before: Returns,
   original: Record,
@@ -56,7 +49,7 @@ test "nor is it excused by a warning about another, wherever the reader stops" (
   originals = before.map(one => one.record) + [original] + after.map(one => one.record) + unread
   returned = before + [Returned { record: changed, is_suspect: false }] + after
   expect (outcome_of(originals, returned) is :silent_corruption)
-    == not are_true(returned.map(one => one.record), originals)
+    == not can_be_picked(returned.map(one => one.record), originals)
 }
 
 fn marked(records: [Record], is_suspect: Bool) -> List<Returned> {
