@@ -1,6 +1,7 @@
-// Tiny formats whose records are bytes, and whose maps can be worked out by hand.
+// Tiny formats whose records are bytes, and whose maps can be worked out by hand, and a
+// scripted reader for a test that needs one exact reading.
 
-import damagemap { Reading, Sample }
+import damagemap { Damage, DamageMap, Examination, Plan, Reading, Sample, examine, survey }
 import ./helpers { span }
 
 // Each record is stored as it is.
@@ -39,3 +40,33 @@ fn read_checked(bytes: [u8], stops_at_error: Bool) -> Reading<u8> {
 
   reading
 }
+
+// The scripted reader reads the sample's encoding properly, and gives `damaged` for any other
+// bytes.
+fn read_scripted<R: Copy + Owned>(
+  bytes: [u8],
+  sample: Sample<R>,
+  damaged: Reading<R>,
+) -> Reading<R> {
+  if bytes == sample.encoding { Reading.of(sample.records) } else { damaged }
+}
+
+pub fn survey_scripted<R: Key + Copy + Owned>(
+  sample: Sample<R>,
+  damaged: Reading<R>,
+  plan: Plan,
+) -> DamageMap {
+  survey(sample, bytes => read_scripted(bytes, sample, damaged), plan)
+}
+
+pub fn examine_scripted<R: Key + Copy + Owned>(
+  sample: Sample<R>,
+  damaged: Reading<R>,
+  damage: Damage = :cut_tail(0),
+) -> Examination<R> {
+  examine(sample, bytes => read_scripted(bytes, sample, damaged), damage)
+    else panic("the bytes changed")
+}
+
+// A sample for the scripted reader, where the bytes don't matter.
+pub fn of_records<R: Copy + Owned>(records: [R]) -> Sample<R> { Sample { encoding: [1], records } }

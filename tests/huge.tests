@@ -1,7 +1,8 @@
 // Judges readings that are far longer than their samples, in little more memory than they take.
 
-import damagemap { Counts, Plan, Reading, Sample, Trial, examine, survey }
+import damagemap { Counts, Plan, Reading, Trial }
 import tasks { Limits }
+import ./formats { examine_scripted, of_records, survey_scripted }
 
 const flood_size = 500_000
 
@@ -44,17 +45,11 @@ fn flooded(rest: Rest, flood: Flood, places: [Size]) -> List<u32> {
   records
 }
 
-fn read_scripted(bytes: [u8], damaged: Reading<u32>) -> Reading<u32> {
-  if bytes.is_empty() { damaged } else { Reading.of(originals) }
-}
-
-const sample = Sample<u32> { encoding: [1], records: originals }
-
 // The survey gets four times the memory that the records take.
 fn judge_cheaply(damaged: Reading<u32>) -> Trial {
   map = tasks.isolated(
     limits: Limits { memory: 4 * 4 * damaged.records.size },
-    () => survey(sample, bytes => read_scripted(bytes, damaged), Plan { kinds: [:cut_tail] }),
+    () => survey_scripted(of_records(originals), damaged, Plan { kinds: [:cut_tail] }),
   )
 
   map.trials[0]
@@ -82,9 +77,7 @@ test "a huge reading of any shape is judged in full" {
 
 test "examining one gives the same trial, and lists each invented record" {
   damaged = Reading.of(flooded(:first_altered, :one_stranger, [14]))
-  found = examine(sample, bytes => read_scripted(bytes, damaged), :cut_tail(0))
-    else panic("a cut changes the bytes")
-
+  found = examine_scripted(of_records(originals), damaged)
   expect found.trial == judge_cheaply(damaged) and found.trial.counts == found.alignment.counts()
   expect found.trial.counts
     == Counts { intact: 29, altered: 0, lost: 1, invented: flood_size + 1, moved: 0 }

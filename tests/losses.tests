@@ -1,7 +1,8 @@
 // Checks what the proofs leave open about a loss: whether it's extra, and whether a record that
 // didn't come back is called altered or lost.
 
-import damagemap { Counts, Damage, Examination, Plan, Reading, Sample, Span, examine, survey }
+import damagemap { Counts, Damage, Examination, Plan, Reading, Sample, Span }
+import ./formats { examine_scripted, of_records, spanned, survey_scripted }
 import ./helpers { marks }
 
 // With so few values, equal records are common.
@@ -17,9 +18,7 @@ fn Stored.span(self) -> Span { Span { start: min(@from, @to), end: max(@from, @t
 // Any damage changes these.
 const encoding: List<u8> = [1, 2, 3, 4, 5, 6]
 
-// Reads the undamaged encoding properly, and gives `returned` and an error for any other.
-fn read_scripted(bytes: [u8], originals: [u8], returned: [u8]) -> Reading<u8> {
-  if bytes == encoding { return Reading.of(copy originals) }
+fn with_error(returned: [u8]) -> Reading<u8> {
   var reading = Reading<u8>.of(copy returned)
   reading.add_error("damaged")
   reading
@@ -73,14 +72,10 @@ fn check_extra_losses(layout: [Stored], returned: [u8]) {
   records = layout.map(stored => u8(stored.record))
   sample = Sample { encoding, records, spans: layout.map(stored => stored.span()) }
   plan = Plan { block_size: 2, longest_run: 0 }
-  on_grid = survey(sample, bytes => read_scripted(bytes, records, returned), plan)
+  on_grid = survey_scripted(sample, with_error(returned), plan)
   expect on_grid.trials.size == 62
 
-  map = survey(sample, bytes => read_scripted(bytes, records, returned), Plan {
-    ..plan,
-    longest_run: 3,
-  })
-
+  map = survey_scripted(sample, with_error(returned), Plan { ..plan, longest_run: 3 })
   expect on_grid.trials.all(trial => map.trials.has(trial))
   for trial in map.trials {
     is_touched = layout.map(stored => stored.is_touched_by(trial.damage))
@@ -129,22 +124,13 @@ test "every short reading of a few equal records has the model's extra loss" {
 }
 
 test "records that come back reordered don't make a loss extra" {
-  records: List<u8> = [1, 2, 3, 1]
-  spans = List.filled_by(4, at => Span { start: at, end: at + 1 })
-  found = examine(
-    Sample { encoding: records, records, spans },
-    bytes => Reading<u8>.of(if bytes == records { records } else { [1, 3, 2] }),
-    :flip_bit(0, 0),
-  ) else panic("a flip changes the bytes")
-
+  found = examine_scripted(spanned([1, 2, 3, 1]), Reading<u8>.of([1, 3, 2]), :flip_bit(0, 0))
   expect found.trial.outcome == :silent_corruption and found.trial.extra_loss == 0
   expect found.trial.counts == Counts { intact: 3, altered: 0, lost: 1, invented: 0, moved: 1 }
 }
 
 fn examined(originals: [u8], returned: [u8]) -> Examination<u8> {
-  sample = Sample<u8> { encoding, records: originals }
-  examine(sample, bytes => read_scripted(bytes, originals, returned), :cut_tail(0))
-    else panic("a cut changes the bytes")
+  examine_scripted(of_records(originals), with_error(returned))
 }
 
 test "without spans, all but one of the missing records are extra" (

@@ -1,7 +1,7 @@
 // Damage that's lined up with records.
 
-import damagemap { DamageMap, Kind, Plan, Reading, Sample, Span, Trial, examine, survey }
-import ./formats { checked, read_raw, read_until_error, spanned }
+import damagemap { DamageMap, Kind, Plan, Reading, Sample, Span, Trial, survey }
+import ./formats { checked, read_raw, read_until_error, spanned, survey_scripted }
 import ./helpers { span }
 
 fn listed(trials: [Trial]) -> Text { trials.map(trial => "{trial.damage}").join(", ") }
@@ -56,9 +56,9 @@ test "a longer run finds a replay that one frame doesn't" {
 fn survey_layout(size: Size, spans: [Span], plan: Plan) -> DamageMap {
   encoding = List.filled_by(size, at => u8(at + 1))
   records = List.filled_by(spans.size, at => u8(at))
-  survey(
+  survey_scripted(
     Sample { encoding, records, spans: copy spans },
-    bytes => if bytes == encoding { read_raw(records) } else { Reading.refused("damaged") },
+    Reading<u8>.refused("damaged"),
     plan,
   )
 }

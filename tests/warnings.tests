@@ -1,7 +1,8 @@
 // Builds readings whose wrong records are known, and checks which of them a warning excuses.
 
-import damagemap { Outcome, Reading, Sample, examine }
+import damagemap { Outcome, Reading }
 import random
+import ./formats { examine_scripted, of_records }
 import ./helpers { can_be_picked }
 
 // With so few values, equal records are common.
@@ -13,18 +14,12 @@ data Returned { record: Record, is_suspect: Bool }
 type Returns = List<Returned> where it.size <= 4
 
 fn outcome_of(originals: [Record], returned: [Returned]) -> Outcome {
-  sample = Sample<Record> { encoding: [1], records: originals }
-  found = examine(sample, bytes => {
-    if bytes == sample.encoding { return Reading.of(copy originals) }
-    var reading = Reading<Record>()
-    for one in returned {
-      if one.is_suspect { reading.add_suspect(one.record, "bad") } else { reading.add(one.record) }
-    }
+  var reading = Reading<Record>()
+  for one in returned {
+    if one.is_suspect { reading.add_suspect(one.record, "bad") } else { reading.add(one.record) }
+  }
 
-    reading
-  }, :cut_tail(0)) else panic("a cut changes the bytes")
-
-  found.trial.outcome
+  examine_scripted(of_records(originals), reading).trial.outcome
 }
 
 test "one changed record is silent corruption unless it has a warning of its own" (
@@ -84,13 +79,7 @@ test "nor is it if the stretch is long, and only records with warnings get the b
     }
   }
 
-  sample = Sample<Int> { encoding: [1], records: originals }
-  found = examine(
-    sample,
-    bytes => if bytes == sample.encoding { Reading.of(copy originals) } else { reading },
-    :cut_tail(0),
-  ) else panic("a cut changes the bytes")
-
+  found = examine_scripted(of_records(originals), reading)
   expect found.trial.outcome == :flagged_corruption
   altered = found.alignment.fates.filter_map(fate => if fate is :altered(at) { at } else { none })
   expect (altered + found.alignment.invented + found.alignment.moved).all(
