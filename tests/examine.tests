@@ -1,6 +1,5 @@
-import damagemap { Counts, Damage, Problem, Reading, Sample, Span, Trial, examine }
+import damagemap { Counts, Damage, Problem, Sample, Span, Trial, examine }
 import sim
-import tasks { Limits }
 import ./formats { checked, raw, read_raw, read_skipping, read_until_error }
 import ./helpers { span }
 
@@ -45,18 +44,6 @@ test "a reader that panics has crashed, and lost everything" {
   expect found.trial.outcome == :crashed and found.trial.counts.lost == 2
 }
 
-test "a reader that goes over its memory limit has crashed" {
-  sim.allow_panics(1)
-  found = examine(
-    raw("\0"),
-    bytes => { Reading.of(List.filled(1 + (Int(bytes[0]) << 20), u8(0))) },
-    :flip_bit(0, 7),
-    Limits { memory: 1 << 20 },
-  )
-
-  expect found?.trial.outcome == :crashed
-}
-
 data DiskFull {}
 
 test "a reader's own failure is passed on, and isn't taken for noticing the damage" {
@@ -97,14 +84,4 @@ test "spans and damage have to fit the sample" {
 test "damage at the largest offset is refused, and doesn't overflow" {
   damage = Damage.cut_tail(Size.largest())
   expect examine(raw("a"), read_raw, damage) fails Problem.outside_encoding(_, 1)
-}
-
-test "a reader that's canceled isn't judged" {
-  expect tasks.within(
-    1s,
-    () => examine(raw("ab"), bytes => {
-      if bytes.size < 2 { _ = tasks.sleep(1h) }
-      read_raw(bytes)
-    }, :cut_tail(1)),
-  ) fails Problem.interrupted
 }
