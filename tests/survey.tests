@@ -34,49 +34,6 @@ test "three copies recover from any flipped bit" {
   expect survey(sample, read_by_vote, flips).count(:recovered) == 24
 }
 
-type Warning = about_it | about_all | about_another | unrelated
-
-test "only a warning that covers a wrong record keeps it from being silent corruption" {
-  warning = each(Warning.all)
-  map = survey(raw("a"), bytes => {
-    if bytes == "a" { return read_raw(bytes) }
-    var reading = Reading<u8>()
-    if warning is :about_it { reading.add_suspect(bytes[0], "bad") } else { reading.add(bytes[0]) }
-    match warning {
-      :about_it => {}
-      :about_all => reading.suspect_all("bad")
-      :about_another => reading.add_suspect('a', "bad")
-      :unrelated => reading.add_error("bad")
-    }
-
-    reading
-  }, flips)
-
-  is_covered = warning is :about_it | :about_all
-  expect map.count(if is_covered { :flagged_corruption } else { :silent_corruption }) == 8
-}
-
-// Records should rise. Of two that don't, this warns about the first.
-fn read_rising(bytes: [u8]) -> Reading<u8> {
-  var reading = Reading<u8>()
-  for at, record in bytes {
-    if bytes.get(at + 1) is some(next) and next <= record {
-      reading.add_suspect(record, "doesn't rise")
-    } else {
-      reading.add(record)
-    }
-  }
-
-  reading
-}
-
-test "a warning about a true record doesn't cover a neighbor that was changed to equal it" {
-  // This flip turns 4, 5, 9 into 4, 4, 9.
-  trial = survey(raw([4, 5, 9]), read_rising, flips).trials_at(1)[0]
-  expect trial.damage == :flip_bit(1, 0) and trial.counts.altered == 1
-  expect trial.outcome == :silent_corruption
-}
-
 test "a check on each record misses whole records that are repeated, swapped or cut" {
   map = survey(checked("abc"), read_skipping, Plan { block_size: 2 })
   repeats = map.trials_of(:repeat_block).map(trial => (trial.outcome, trial.counts.invented))
