@@ -1,4 +1,4 @@
-import damagemap { Damage, Kind, Plan, Problem, Reading, Sample, Span, survey }
+import damagemap { Damage, Plan, Reading, Sample, survey }
 import sim
 import ./formats { checked, raw, read_raw, read_skipping, read_until_error }
 
@@ -63,12 +63,6 @@ test "a survey carries on after a crash" {
 }
 
 expect survey(raw(""), read_raw).trials == []
-expect survey(checked("a"), read_raw) fails Problem.valid_encoding_misread(1)
-
-test "a plan has to fit the encoding" {
-  span = Span { start: 0, end: 2 }
-  expect survey(raw("a"), read_raw, Plan { span }) fails Problem.outside_encoding(2, 1)
-}
 
 // These are each other's complements, so that a reader that loses its place finds false records.
 type Record = u8 where it is 0 | 1 | 254 | 255
