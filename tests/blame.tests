@@ -92,6 +92,16 @@ test "of two equal records, the one that isn't in its own place is the wrong one
   expect second.reading.records == [2, 2] and second.trial.outcome == :flagged_corruption
 }
 
+fn read_lines(bytes: [u8]) -> Reading<Text> {
+  Reading.of(bytes.utf8_lossy().lines().map(line => copy line))
+}
+
+test "a changed record that equals a lost one passes for it, as README.md warns" {
+  sample = Sample<Text> { encoding: "12\n1\n".bytes, records: ["12", "1"] }
+  found = examine(sample, read_lines, :cut_tail(1)) else panic("the bytes changed")
+  expect found.trial.outcome == :silent_loss and found.alignment.fates == [:lost, :intact(0)]
+}
+
 // Each id is followed by its complement, and gets a warning if that's wrong.
 fn read_ids(bytes: [u8], sorts: Bool) -> Reading<u8> {
   var ids = bytes.chunks(2).map(pair => (pair[0], pair[1] == ~pair[0])), reading = Reading<u8>()

@@ -1,6 +1,6 @@
-import damagemap { Counts, Damage, Span, Trial, examine }
+import damagemap { Counts, Damage, Reading, Sample, Span, Trial, examine }
 import sim
-import ./formats { checked, raw, read_raw, read_until_error }
+import ./formats { checked, raw, read_raw, read_until_error, spanned }
 import ./helpers { span }
 
 test "an examination shows what the reader said, and what became of each record" {
@@ -42,4 +42,25 @@ test "a reader that panics has crashed, and lost everything" {
   found =
     examine(raw("ab"), bytes => read_raw(bytes[..2]), :cut_tail(1)) else panic("the bytes changed")
   expect found.trial.outcome == :crashed and found.trial.counts.lost == 2
+}
+
+test "a crash is shown as a reading with no records and one error" {
+  sim.allow_panics(1)
+  found = examine(spanned([1, 2, 3]), bytes => read_raw(bytes[..3]), :cut_tail(2))
+    else panic("the bytes changed")
+  expect found.trial.outcome == :crashed
+  expect found.trial.counts.lost == 3 and found.trial.extra_loss == 2
+  expect found.reading.records == [] and found.reading.errors == ["the work panicked"]
+}
+
+fn read_bits(bytes: [u8]) -> Reading<u64> {
+  Reading.of(bytes.chunks(8).filter_map(chunk => chunk.le64(0)))
+}
+
+test "a float's bits tell 0.0 from -0.0" {
+  zero = F64(0).bits()
+  sample = Sample<u64> { encoding: zero.le_bytes(), records: [zero] }
+  found = examine(sample, read_bits, :flip_bit(7, 7)) else panic("the bytes changed")
+  expect found.reading.records == [(-0.0).bits()]
+  expect found.trial.outcome == :silent_corruption and found.trial.counts.altered == 1
 }

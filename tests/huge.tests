@@ -83,3 +83,11 @@ test "examining one gives the same trial, and lists each invented record" {
     == Counts { intact: 29, altered: 0, lost: 1, invented: flood_size + 1, moved: 0 }
   expect found.alignment.invented == [0] + List.filled_by(flood_size, at => 14 + at)
 }
+
+test "true records between two floods stand for themselves" {
+  returned = List.filled(20_000, 3) + [1, 2, 3] + List.filled(20_000, 9)
+  found = examine_scripted(of_records([1, 2, 3, 4]), Reading.of(returned))
+  expect found.trial.outcome == :silent_corruption
+  expect found.trial.counts == Counts { intact: 3, altered: 1, lost: 0, invented: 39_999, moved: 0 }
+  expect found.alignment.fates[..3] == [:intact(20_000), :intact(20_001), :intact(20_002)]
+}

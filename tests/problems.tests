@@ -3,6 +3,7 @@
 import damagemap { Damage, Plan, Problem, Sample, Span, examine, survey }
 import sim
 import ./formats { checked, raw, read_raw, read_skipping }
+import ./helpers { span }
 
 data DiskFull {}
 
@@ -51,4 +52,28 @@ expect survey(checked("a"), read_raw) fails Problem.valid_encoding_misread(1)
 test "a plan has to fit the encoding" {
   span = Span { start: 0, end: 2 }
   expect survey(raw("a"), read_raw, Plan { span }) fails Problem.outside_encoding(2, 1)
+}
+
+fn problem_of(sample: Sample<u8>, plan: Plan = Plan {}, warns: Bool = false) -> Text {
+  _ = survey(sample, bytes => {
+    var reading = read_raw(bytes)
+    if warns { reading.suspect_all("bad header") }
+    reading
+  }, plan) catch problem {
+    return "{problem}"
+  }
+
+  panic("the survey has a problem")
+}
+
+test "a problem says what's wrong" {
+  sample = raw([1, 2])
+  expect problem_of(Sample { ..sample, spans: [span(0, 1)] })
+    == "each record needs one span, but there are 1 for 2"
+  expect problem_of(sample, Plan { span: span(0, 3) })
+    == "a range ends at 3, but the encoding ends at 2"
+  expect problem_of(Sample { ..sample, records: [1, 5] })
+    == "the undamaged encoding and the given records differ at record 1"
+  expect problem_of(sample, warns: true)
+    == "the reader couldn't read the undamaged encoding: bad header"
 }

@@ -1,6 +1,7 @@
 import damagemap { Damage, Plan, Reading, Sample, survey }
 import sim
-import ./formats { checked, raw, read_raw, read_skipping, read_until_error }
+import ./formats { checked, raw, read_raw, read_skipping, read_until_error, spanned }
+import ./helpers { described, span }
 
 const flips = Plan { kinds: [:flip_bit] }
 
@@ -20,6 +21,31 @@ test "one bad bit costs one record if the reader skips it, and the rest if it st
   expect stopping.worst_loss(:flip_bit)?.damage == Damage.flip_bit(0, 0)
   expect stopping.trials_at(2).map(trial => trial.extra_loss) == List.filled(8, 1)
   expect stopping.worst_loss(:cut_tail) is none and stopping.worst_outcome(:cut_tail) is none
+}
+
+test "damage to a byte that the reader ignores is harmless" {
+  sample = Sample<u8> { encoding: [9, 1, 2], records: [1, 2], spans: [span(1, 2), span(2, 3)] }
+  map = survey(sample, bytes => read_raw(bytes[1..]), flips)
+  expect map.trials.size == 24 and map.count(:harmless) == 8
+  expect described(map.regions()) == "0..1 harmless 0, 1..3 silent corruption 1"
+}
+
+data BadSum {}
+
+// Returns three records, if the byte after them is their sum.
+fn decode(bytes: [u8]) -> List<u8> {
+  [a, b, c, sum] = bytes else fail BadSum {}
+  if a +% b +% c != sum { fail BadSum {} }
+  [a, b, c]
+}
+
+test "an all-or-nothing decoder loses every record, and ends the survey unless it's wrapped" {
+  sample = Sample { ..spanned([1, 2, 3]), encoding: [1, 2, 3, 6] }
+  map = survey(sample, bytes => Reading.of(decode(bytes)) catch e { Reading.refused("{e}") }, flips)
+  expect map.count(:extra_loss) == 32 and map.trials.all(trial => trial.counts.lost == 3)
+  expect map.trials.map(trial => trial.extra_loss) == List.filled(24, 2) + List.filled(8, 3)
+
+  expect survey(sample, bytes => Reading.of(decode(bytes)), flips) fails BadSum {}
 }
 
 fn read_by_vote(bytes: [u8]) -> Reading<u8> {
