@@ -5,12 +5,13 @@ pub module
 
 import tasks { Limits }
 import ./src/alignment { Pairing }
+import ./src/blame { keeps_rules_of_blame }
 import ./src/damage as damages
 import ./src/map as maps
-import ./src/outcome { describes, hides_change }
+import ./src/outcome { describes }
 import ./src/plan as plans { planned_damage }
 import ./src/problem
-import ./src/reading as readings { flags_one_stretch, hides_lone_change, hides_wrong_record }
+import ./src/reading as readings
 import ./src/regions
 import ./src/sample as samples
 import ./src/span as byte_spans
@@ -127,24 +128,9 @@ pub fn examine<R: Key + Copy + Owned, E: Copy>(
     found.trial.damage == damage and found.is_fair(sample.records)
   }
 
-  claim if succeeds
-      and result is some(found)
-      and hides_wrong_record(found.reading, sample.records) {
-    found.trial.outcome is :silent_corruption
-  }
-
-  claim if succeeds and result is some(found) and hides_lone_change(found.reading, sample.records) {
-    found.trial.outcome is :silent_corruption
-  }
-
-  claim if succeeds
-      and result is some(found)
-      and hides_change(found.reading, found.alignment.fates) {
-    found.trial.outcome is :silent_corruption
-  }
-
-  claim if succeeds and result is some(found) and flags_one_stretch(found.reading, sample.records) {
-    found.trial.outcome is not :silent_corruption
+  claim if succeeds and result is some(found) {
+    is_called_silent = found.trial.outcome is :silent_corruption
+    keeps_rules_of_blame(is_called_silent, sample.records, found.reading, found.alignment.fates)
   }
 
   // The reader's last call was on the damaged bytes, and is the one that's shown.
@@ -173,12 +159,6 @@ fn run_trial<R: Key + Copy + Owned, E: Copy>(
   claim if succeeds { (result is not none) == damage.changes(sample.encoding) }
   claim if succeeds and result is some(found) {
     found.trial.damage == damage and found.trial.counts.originals() == sample.records.size
-  }
-
-  claim if succeeds
-      and result is some(found)
-      and hides_wrong_record(found.reading, sample.records) {
-    found.trial.outcome is :silent_corruption
   }
 
   damaged = damage.apply(sample.encoding)
@@ -233,14 +213,17 @@ spec fn Call.is_shown_by(self, found: Examination<R>) -> Bool {
 // The trial's outcome and counts are the ones that this call of the reader deserves.
 spec fn Call.bears_out<R: Equal + Owned>(self, trial: Trial, originals: [R]) -> Bool {
   match self {
-    :returned(reading) => (trial.outcome is :silent_corruption
-        or not (hides_wrong_record(reading, originals) or hides_lone_change(reading, originals)))
-      and (trial.outcome is not :silent_corruption or not flags_one_stretch(reading, originals))
-      and any pairing: Pairing {
-        pairing.is_faithful(originals, reading.records)
-          and trial.counts.add_up(pairing.fates, pairing.moved, reading.records.size)
-          and describes(trial.outcome, originals, reading, pairing.fates, trial.extra_loss)
-      }
+    :returned(reading) => any pairing: Pairing {
+      pairing.is_faithful(originals, reading.records)
+        and trial.counts.add_up(pairing.fates, pairing.moved, reading.records.size)
+        and describes(trial.outcome, originals, reading, pairing.fates, trial.extra_loss)
+        and keeps_rules_of_blame(
+          trial.outcome is :silent_corruption,
+          originals,
+          reading,
+          pairing.fates,
+        )
+    }
     :crashed(_) => trial.outcome is :crashed and trial.counts.lost == originals.size
   }
 }

@@ -1,9 +1,11 @@
 // Lines up the records that a reader returned with the originals.
 
-import ./changes { find_changes, find_lone_change }
+import ./blame { find_lone_change, flags_one_stretch }
+import ./blame_lemmas { flagged_stretch_hides_nothing }
+import ./changes { find_changes }
 import ./ends { Ends, find_equal_ends }
-import ./order { is_subsequence, match_front, nothing_left_out, trim_ends }
-import ./reading { Reading, flagged_stretch_hides_nothing, flags_one_stretch }
+import ./reading { Reading }
+import ./subsequence { is_subsequence, match_front, nothing_left_out, trim_ends }
 
 // What became of an original record. The number is an index into the returned records.
 pub type Fate = intact(Size) | altered(Size) | lost

@@ -3,7 +3,6 @@
 
 import diff { ItemChange }
 import ./ends { find_equal_ends }
-import ./order { is_lone_change }
 
 // A diff of up to this many records is the shortest. A longer one may not be.
 const most_rearranged = 512
@@ -15,26 +14,6 @@ const context = 1000
 // A diff takes tens of bytes for each record. So a reading with over twice as many records as the
 // originals, and this many more, is thinned first.
 const most_surplus = 10_000
-
-// The position of the one returned record that isn't the original there, if there's just one. The
-// reader may have stopped early.
-pub fn find_lone_change<R: Equal>(originals: [R], returned: [R]) -> Size? {
-  claim if result is some(index) { is_lone_change(index, originals, returned) }
-  claim every index: Size {
-    if is_lone_change(index, originals, returned) { result == index }
-  }
-
-  if returned.size > originals.size { return none }
-
-  var changed: Size? = none
-  for index, record in returned {
-    if record == originals[index] { continue }
-    if changed is not none { return none }
-    changed = index
-  }
-
-  changed
-}
 
 // Some of a huge reading's added records are left out of the result.
 pub fn find_changes<R: Key + Copy + Owned>(originals: [R], returned: [R]) -> List<ItemChange> {

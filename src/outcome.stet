@@ -1,12 +1,13 @@
 // Classifies what a reader did with damaged bytes.
 
 import ./alignment { Fate }
-import ./changes { find_lone_change }
-import ./order { is_subsequence, match_first, nothing_left_out }
-import ./reading {
-  Reading, flagged_stretch_hides_nothing, flags_one_stretch, hides_lone_change, hides_wrong_record,
-  trusted_are_true,
+import ./blame {
+  find_corruption, flags_one_stretch, trusts_altered_in_place, trusts_lone_change,
+  trusts_unknown_record,
 }
+import ./blame_lemmas { flagged_stretch_hides_nothing, trusted_are_true }
+import ./reading { Reading }
+import ./subsequence { is_subsequence, nothing_left_out }
 
 // These are in order, from best to worst.
 pub table Outcome    | label: Str {
@@ -49,17 +50,16 @@ pub spec fn Outcome.rank(self) -> Int {
   }
 }
 
-// This looks at the records themselves, so that no guess in an alignment can hide a corruption. The
-// `fates` only decide where values may not show which of two equal records is wrong.
+// The outcome for a reader that returned.
 pub fn classify<R: Equal + Owned>(
   originals: [R],
   reading: Reading<R>,
   fates: [Fate],
   extra_loss: Size,
 ) -> Outcome {
-  claim if hides_wrong_record(reading, originals) { result is :silent_corruption }
-  claim if hides_lone_change(reading, originals) { result is :silent_corruption }
-  claim if flags_one_stretch(reading, originals) and not hides_change(reading, fates) {
+  claim if trusts_unknown_record(reading, originals) { result is :silent_corruption }
+  claim if trusts_lone_change(reading, originals) { result is :silent_corruption }
+  claim if flags_one_stretch(reading, originals) and not trusts_altered_in_place(reading, fates) {
     result is not :silent_corruption
   }
 
@@ -74,23 +74,14 @@ pub fn classify<R: Equal + Owned>(
   proof trusted_are_true(reading, 0, originals)
   proof flagged_stretch_hides_nothing(reading, originals)
   proof nothing_left_out(reading.records, originals)
-  if not follows(originals, reading, skips_suspects: true) { return :silent_corruption }
-
-  has_errors = not reading.errors.is_empty()
-  if has_errors and not follows(originals, reading) {
-    if find_lone_change(originals, reading.records) is some(at) and not reading.is_suspect(at) {
-      return :silent_corruption
+  match find_corruption(originals, reading, fates) {
+    some(:silent) => :silent_corruption
+    some(:flagged) => :flagged_corruption
+    none => {
+      has_loss = reading.records.size < originals.size
+      without_wrong_data(not reading.errors.is_empty(), has_loss, extra_loss > 0)
     }
-
-    // Where records have shifted, an alignment can only guess which of two equal ones is wrong.
-    for at, fate in fates {
-      if fate == :altered(at) and not reading.is_suspect(at) { return :silent_corruption }
-    }
-
-    return :flagged_corruption
   }
-
-  without_wrong_data(has_errors, reading.records.size < originals.size, extra_loss > 0)
 }
 
 table without_wrong_data(has_errors: Bool, has_loss: Bool, has_extra_loss: Bool) -> Outcome {
@@ -99,44 +90,6 @@ table without_wrong_data(has_errors: Bool, has_loss: Bool, has_extra_loss: Bool)
   true  | true  | false => :noticed
   true  | true  | true  => :extra_loss
   false | true  | _     => :silent_loss
-}
-
-// Whether the reading's records are the originals in order, perhaps with some left out.
-fn follows<R: Equal + Owned>(
-  originals: [R],
-  reading: Reading<R>,
-  skips_suspects: Bool = false,
-) -> Bool {
-  claim result == is_subsequence(looked_at(reading, skips_suspects, 0), originals)
-
-  var next = 0
-  for index, record in reading.records {
-    invariant is_subsequence(looked_at(reading, skips_suspects, 0), originals)
-      == is_subsequence(looked_at(reading, skips_suspects, index), originals[next..])
-
-    if skips_suspects and reading.is_suspect(index) { continue }
-    skipped = originals[next..].find(record) else return false
-    proof match_first(looked_at(reading, skips_suspects, index), originals[next..], skipped)
-    next += skipped + 1
-  }
-
-  true
-}
-
-// The records that `follows` compares, from position `start` on.
-spec fn looked_at<R: Equal + Owned>(reading: Reading<R>, skips_suspects: Bool, start: Int) -> [R] {
-  if skips_suspects {
-    reading.trusted_from(start)
-  } else if 0 <= start <= reading.records.size {
-    reading.records[start..]
-  } else {
-    []
-  }
-}
-
-// An original is altered in its own place, and the reader didn't warn about that record.
-pub spec fn hides_change<R: Owned>(reading: Reading<R>, fates: [Fate]) -> Bool {
-  any at, fate in fates { fate == :altered(at) and not reading.is_suspect(at) }
 }
 
 // What each outcome says about a reader that returned, as in README.md.
@@ -149,7 +102,8 @@ pub spec fn describes<R: Equal + Owned>(
 ) -> Bool {
   are_true = is_subsequence(reading.records, originals)
   are_trusted_true = is_subsequence(reading.trusted_from(0), originals)
-  is_change_hidden = hides_lone_change(reading, originals) or hides_change(reading, fates)
+  is_change_hidden =
+    trusts_lone_change(reading, originals) or trusts_altered_in_place(reading, fates)
   is_whole = reading.records == originals
   is_reported = reading.errors.size > 0
   match outcome {

@@ -1,9 +1,10 @@
 // Judges what a reader returned after one act of damage.
 
 import ./alignment { Alignment, Counts, Fate, Pairing, align }
+import ./blame { keeps_rules_of_blame }
 import ./damage { Damage }
-import ./outcome { Outcome, classify, describes, hides_change }
-import ./reading { Reading, flags_one_stretch, hides_lone_change, hides_wrong_record }
+import ./outcome { Outcome, classify, describes }
+import ./reading { Reading }
 import ./sample { Sample, count_extra_loss }
 
 // `extra_loss` counts the altered and lost records that the damage didn't hit.
@@ -25,22 +26,12 @@ pub fn judge<R: Key + Copy + Owned>(
   take reading: Reading<R>,
 ) -> Verdict<R> {
   claim result.trial.damage == damage and result.trial.counts.originals() == sample.records.size
-  claim if hides_wrong_record(result.reading, sample.records) {
-    result.trial.outcome is :silent_corruption
-  }
-
-  claim if hides_lone_change(result.reading, sample.records) {
-    result.trial.outcome is :silent_corruption
-  }
-
-  claim if hides_change(result.reading, result.pairing.fates) {
-    result.trial.outcome is :silent_corruption
-  }
-
-  claim if flags_one_stretch(result.reading, sample.records) {
-    result.trial.outcome is not :silent_corruption
-  }
-
+  claim keeps_rules_of_blame(
+    result.trial.outcome is :silent_corruption,
+    sample.records,
+    result.reading,
+    result.pairing.fates,
+  )
   claim identical(result.reading, old reading)
   claim result.is_fair(sample.records) and result.trial.outcome is not :crashed
 

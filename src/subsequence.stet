@@ -13,12 +13,6 @@ pub spec fn is_subsequence<R: Exact + Equal>(part: [R], whole: [R]) -> Bool {
     or is_subsequence(part, whole[1..])
 }
 
-// Whether `returned` is the start of `originals`, apart from a different item at `index`.
-pub spec fn is_lone_change<R: Exact + Equal>(index: Int, originals: [R], returned: [R]) -> Bool {
-  0 <= index < returned.size <= originals.size
-    and every at in 0..returned.size { (returned[at] != originals[at]) == (at == index) }
-}
-
 // Taking a match at the front never spoils the rest.
 pub proof fn match_front<R: Exact + Equal>(part: [R], whole: [R]) {
   require part.size > 0, whole.size > 0, part[0] == whole[0]
