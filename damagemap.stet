@@ -7,6 +7,7 @@ import tasks { Limits }
 import ./src/alignment { Pairing }
 import ./src/blame { keeps_rules_of_blame }
 import ./src/damage as damages
+import ./src/fate as fates
 import ./src/map as maps
 import ./src/outcome { describes }
 import ./src/plan as plans { planned_damage }
@@ -37,7 +38,7 @@ pub type Examination<R: Owned> = trials.Examination<R>
 pub type Outcome = outcome.Outcome
 pub type Counts = alignment.Counts
 pub type Alignment = alignment.Alignment
-pub type Fate = alignment.Fate
+pub type Fate = fates.Fate
 pub type Problem = problem.Problem
 
 // What each call of the reader gets if the caller passes no limits. Limits that are passed replace

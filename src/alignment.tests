@@ -35,6 +35,10 @@ test "a record that's out of order is intact and moved" {
   }
 }
 
+test "moved records are listed in the order of their originals" {
+  expect aligned("abcde".bytes, "cdeba".bytes).moved == [4, 3]
+}
+
 test "a large, scattered loss among look-alikes is only a loss" {
   originals = List.filled_by(6000, index => index * index / 7 % 3)
   returned = List.filled_by(3000, index => originals[index * 2])

@@ -1,9 +1,9 @@
 // The rules of blame, which say whether a reader's warnings cover the wrong records that it
 // returned. README.md gives the same four rules, in the same order.
 
-import ./alignment { Fate }
 import ./blame_lemmas { trusted_are_true }
 import ./ends { Ends }
+import ./fate { Fate }
 import ./reading { Reading }
 import ./subsequence { is_subsequence, match_first }
 

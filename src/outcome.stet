@@ -1,11 +1,11 @@
 // Classifies what a reader did with damaged bytes.
 
-import ./alignment { Fate }
 import ./blame {
   find_corruption, flags_one_stretch, trusts_altered_in_place, trusts_lone_change,
   trusts_unknown_record,
 }
 import ./blame_lemmas { flagged_stretch_hides_nothing, trusted_are_true }
+import ./fate { Fate }
 import ./reading { Reading }
 import ./subsequence { is_subsequence, nothing_left_out }
 

@@ -1,5 +1,6 @@
-import ./alignment { Counts, Fate }
+import ./alignment { Counts }
 import ./damage { Damage }
+import ./fate { Fate }
 import ./span { Span }
 
 // A valid encoding, and the records that it holds, in the order that its reader returns them.

@@ -1,8 +1,9 @@
 // Judges what a reader returned after one act of damage.
 
-import ./alignment { Alignment, Counts, Fate, Pairing, align }
+import ./alignment { Alignment, Counts, Pairing, align }
 import ./blame { keeps_rules_of_blame }
 import ./damage { Damage }
+import ./fate { Fate }
 import ./outcome { Outcome, classify, describes }
 import ./reading { Reading }
 import ./sample { Sample, count_extra_loss }

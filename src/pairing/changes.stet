@@ -2,7 +2,7 @@
 // repeated or reordered, or diffing all of a huge reading.
 
 import diff { ItemChange }
-import ./ends { find_equal_ends }
+import ../ends { find_equal_ends }
 
 // A diff of up to this many records is the shortest. A longer one may not be.
 const most_rearranged = 512
