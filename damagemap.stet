@@ -4,19 +4,18 @@
 pub module
 
 import tasks { Limits }
-import ./src/alignment { Pairing }
-import ./src/blame { keeps_rules_of_blame }
+import ./src/alignment as alignments
 import ./src/damage as damages
 import ./src/fate as fates
 import ./src/map as maps
-import ./src/outcome { describes }
+import ./src/outcome
 import ./src/plan as plans { planned_damage }
 import ./src/problem
 import ./src/reading as readings
 import ./src/regions
 import ./src/sample as samples
 import ./src/span as byte_spans
-import ./src/trial as trials { Verdict, judge, judge_crash }
+import ./src/trial as trials { Call, judge, judge_with_evidence }
 
 // What a caller supplies.
 pub type Sample<R: Owned> = samples.Sample<R>
@@ -36,8 +35,8 @@ pub type Worst = regions.Worst
 pub type Trial = trials.Trial
 pub type Examination<R: Owned> = trials.Examination<R>
 pub type Outcome = outcome.Outcome
-pub type Counts = alignment.Counts
-pub type Alignment = alignment.Alignment
+pub type Counts = alignments.Counts
+pub type Alignment = alignments.Alignment
 pub type Fate = fates.Fate
 pub type Problem = problem.Problem
 
@@ -83,7 +82,8 @@ pub fn survey<R: Key + Copy + Owned, E: Copy>(
   claim if succeeds {
     every trial in result.trials {
       any call_isolated<R>(_, bytes, _) returned call {
-        bytes == trial.damage.applied_to(sample.encoding) and call.bears_out(trial, sample.records)
+        bytes == trial.damage.applied_to(sample.encoding)
+          and any alignment: Alignment { call.bears_out(trial, sample.records, alignment) }
       }
     }
   }
@@ -99,8 +99,8 @@ pub fn survey<R: Key + Copy + Owned, E: Copy>(
 
   var made = List<Trial>(), excluded = List<Damage>()
   for damage in planned_damage(plan, sample.encoding.size, sample.spans else []) {
-    match run_trial(sample, reader, damage, limits) {
-      some(verdict) => made.push(verdict.trial)
+    match read_damaged(sample.encoding, reader, damage, limits) {
+      some(call) => made.push(judge(sample, damage, call))
       none => excluded.push(damage)
     }
   }
@@ -129,16 +129,12 @@ pub fn examine<R: Key + Copy + Owned, E: Copy>(
     found.trial.damage == damage and found.is_fair(sample.records)
   }
 
-  claim if succeeds and result is some(found) {
-    is_called_silent = found.trial.outcome is :silent_corruption
-    keeps_rules_of_blame(is_called_silent, sample.records, found.reading, found.alignment.fates)
-  }
-
   // The reader's last call was on the damaged bytes, and is the one that's shown.
   claim if succeeds and result is some(found) {
     last call_isolated<R>(_, bytes, _) returned call
       and bytes == damage.applied_to(sample.encoding)
-      and call.is_shown_by(found)
+      and identical(found.reading, call.reading)
+      and call.bears_out(found.trial, sample.records, found.alignment)
   }
 
   check_inside(damage.size_needed(), sample.encoding)
@@ -147,28 +143,20 @@ pub fn examine<R: Key + Copy + Owned, E: Copy>(
   }
 
   check_sample(sample, reader, limits)
-  verdict = try run_trial(sample, reader, damage, limits)
-  verdict.into_examination()
+  judge_with_evidence(sample, damage, try read_damaged(sample.encoding, reader, damage, limits))
 }
 
-fn run_trial<R: Key + Copy + Owned, E: Copy>(
-  sample: Sample<R>,
+// Calls the reader on a damaged copy of the encoding, or returns none if that's unchanged.
+fn read_damaged<R: Copy + Owned, E: Copy>(
+  encoding: [u8],
   reader: concurrent fn([u8]) -> Reading<R> fails E,
   damage: Damage,
   limits: Limits,
-) -> Verdict<R>? fails E | Problem {
-  claim if succeeds { (result is not none) == damage.changes(sample.encoding) }
-  claim if succeeds and result is some(found) {
-    found.trial.damage == damage and found.trial.counts.originals() == sample.records.size
-  }
+) -> Call<R>? fails E | Problem {
+  claim if succeeds { (result is not none) == damage.changes(encoding) }
 
-  damaged = damage.apply(sample.encoding)
-  if damaged == sample.encoding { return none }
-
-  match take call_reader(reader, damaged, limits) {
-    :returned(reading) => judge(sample, damage, reading)
-    :crashed(reason) => judge_crash(sample, damage, reason)
-  }
+  damaged = damage.apply(encoding)
+  if damaged == encoding { none } else { call_reader(reader, damaged, limits) }
 }
 
 // If the reader and the records disagreed to begin with, every trial would blame that on its
@@ -184,11 +172,8 @@ fn check_sample<R: Key + Copy + Owned, E: Copy>(
     for span in spans { check_inside(span.end, sample.encoding) }
   }
 
-  reading = match take call_reader(reader, sample.encoding, limits) {
-    :returned(reading) => reading
-    :crashed(reason) => fail Problem.valid_encoding_refused(reason)
-  }
-
+  // A crash is refused here too, with its reason as the error.
+  reading = call_reader(reader, sample.encoding, limits).reading
   if reading.errors.first() is some(error) { fail Problem.valid_encoding_refused(error) }
   for index in 0..max(records.size, reading.records.size) {
     if records.get(index) != reading.records.get(index) {
@@ -199,34 +184,6 @@ fn check_sample<R: Key + Copy + Owned, E: Copy>(
 
 fn check_inside(end: Int, encoding: [u8]) fails Problem {
   if end > encoding.size { fail :outside_encoding(end, encoding.size) }
-}
-
-type Call<R: Owned> = returned(Reading<R>) | crashed(reason: Text)
-
-// The examination has the reading that this call returned, or else says that it crashed.
-spec fn Call.is_shown_by(self, found: Examination<R>) -> Bool {
-  match self {
-    :returned(reading) => identical(found.reading, reading) and found.trial.outcome is not :crashed
-    :crashed(_) => found.trial.outcome is :crashed
-  }
-}
-
-// The trial's outcome and counts are the ones that this call of the reader deserves.
-spec fn Call.bears_out<R: Equal + Owned>(self, trial: Trial, originals: [R]) -> Bool {
-  match self {
-    :returned(reading) => any pairing: Pairing {
-      pairing.is_faithful(originals, reading.records)
-        and trial.counts.add_up(pairing.fates, pairing.moved, reading.records.size)
-        and describes(trial.outcome, originals, reading, pairing.fates, trial.extra_loss)
-        and keeps_rules_of_blame(
-          trial.outcome is :silent_corruption,
-          originals,
-          reading,
-          pairing.fates,
-        )
-    }
-    :crashed(_) => trial.outcome is :crashed and trial.counts.lost == originals.size
-  }
 }
 
 fn call_reader<R: Copy + Owned, E: Copy>(
@@ -251,12 +208,15 @@ fn call_isolated<R: Copy + Owned, E: Copy>(
   reading = tasks.isolated(limits: limits, () => reader(bytes)) catch tasks.StopReport(report) {
     if report.out_of_shared_memory { fail Problem.short_of_memory }
     match report.reason {
-      :panic | :memory | :cpu => return :crashed("{report}")
+      :panic | :memory | :cpu => return Call {
+        reading: Reading.refused("{report}"),
+        has_crashed: true,
+      }
       :canceled | :shutdown => fail Problem.interrupted
     }
   }
 
-  :returned(reading)
+  Call { reading, has_crashed: false }
 }
 
 // A canceled reader's waits are cut short, so whether it then returns, fails or panics says nothing

@@ -1,10 +1,7 @@
-// Lines up the records that a reader returned with the originals.
+// Lines up the records that a reader returned with the originals, and counts what became of them.
 
-import ./blame { flags_one_stretch }
-import ./fate { Fate, are_faithful, is_pairing, only_equals_are_paired }
-import ./pairing/altered { pair_altered }
-import ./pairing/anchors { pair_in_order }
-import ./pairing/moved { pair_moved }
+import ./fate { Fate, are_faithful, is_pairing, share_no_record }
+import ./pairing { blames_only_the_stretch, pair_records }
 import ./reading { Reading }
 
 // - `fates`: one for each original record.
@@ -19,72 +16,33 @@ pub data Counts { intact: Size, altered: Size, lost: Size, invented: Size, moved
 // How many originals didn't come back intact.
 pub fn Counts.loss(self) -> Int { @altered + @lost }
 
-pub spec fn Counts.originals(self) -> Int { @intact + @altered + @lost }
-
-pub fn Alignment.counts(self) -> Counts {
-  claim result.originals() == @fates.size
-  claim result.are_of(self)
-
-  count_fates(@fates, @invented.size, @moved.size)
-}
-
-fn count_fates(fates: [Fate], invented: Size, moved: Size) -> Counts {
-  intact = fates.count(fate => fate is :intact(_))
-  altered = fates.count(fate => fate is :altered(_))
-  Counts { intact, altered, lost: fates.size - intact - altered, invented, moved }
-}
-
-// An alignment that doesn't list the invented records, since there can be many millions of them.
-// They're the returned records that aren't paired.
-pub data Pairing { fates: List<Fate>, is_paired: List<Bool>, moved: List<Size> }
-
-pub fn Pairing.counts(self) -> Counts {
-  claim result.originals() == @fates.size
-  claim result.add_up(@fates, @moved, @is_paired.size)
-
-  count_fates(@fates, @is_paired.size - @fates.count(fate => fate is not :lost), @moved.size)
-}
-
-pub fn Pairing.into_alignment(take self) -> Alignment {
-  claim result.fates == old @fates and result.moved == old @moved
-  claim if is_pairing(old @fates, old @is_paired) { result.lists_invented((old @is_paired).size) }
-
-  Alignment { fates: @fates, invented: unpaired(@is_paired), moved: @moved }
-}
-
-// Equal records are paired first, in order where possible. Of the rest, a returned record that's in
-// a missing original's place is that record, altered.
-pub fn align<R: Key + Copy + Owned>(originals: [R], reading: Reading<R>) -> Pairing {
+pub fn align<R: Key + Copy + Owned>(originals: [R], reading: Reading<R>) -> Alignment {
   claim result.is_faithful(originals, reading.records)
-  claim if flags_one_stretch(reading, originals) {
-    every fate in result.fates {
-      if fate is :altered(index) { reading.is_suspect(index) }
-    }
+  claim blames_only_the_stretch(result.fates, originals, reading)
+
+  (fates, moved) = pair_records(originals, reading)
+  Alignment { fates, invented: list_invented(fates, reading.records.size), moved }
+}
+
+// The indexes of the returned records that no fate names.
+pub fn list_invented(fates: [Fate], returned_size: Size) -> List<Size> {
+  // No list is longer than this. The proof of `judge` needs the limit to know that this returns.
+  proved require returned_size <= 1 << 48
+  proved require share_no_record(fates)
+  proved require every fate in fates {
+    if fate is :intact(index) | :altered(index) { index < returned_size }
   }
 
-  returned = reading.records[..]
-  var fates = List.filled(originals.size, Fate.lost), is_paired = List.filled(returned.size, false)
-  anchors = pair_in_order(originals, reading)
-  for done, anchor in anchors {
-    invariant is_pairing(fates, is_paired) and only_equals_are_paired(fates, originals, returned)
-    invariant every later in anchors[done..] {
-      fates[later.original] is :lost and not is_paired[later.returned]
-    }
+  claim are_invented(result, fates, returned_size)
 
-    invariant is_paired.count(paired => paired) == done
-    invariant every earlier in anchors[..done] { is_paired[earlier.returned] }
+  var is_paired = List.filled(returned_size, false)
+  for done, fate in fates {
+    invariant is_pairing(fates[..done], is_paired)
 
-    fates[anchor.original] = :intact(anchor.returned)
-    is_paired[anchor.returned] = true
+    if fate is :intact(index) | :altered(index) { is_paired[index] = true }
   }
 
-  if anchors.size == min(originals.size, returned.size) {
-    return Pairing { fates, is_paired, moved: [] }
-  }
-
-  moved = pair_moved(originals, returned, edit fates, edit is_paired)
-  pair_altered(anchors, edit fates, edit is_paired)
-  Pairing { fates, is_paired, moved }
+  unpaired(is_paired)
 }
 
 fn unpaired(is_paired: [Bool]) -> List<Size> {
@@ -96,16 +54,35 @@ fn unpaired(is_paired: [Bool]) -> List<Size> {
 
   var indexes = List<Size>()
   for index, paired in is_paired {
+    invariant indexes.size <= index
+
     if not paired { indexes.push(index) }
   }
 
   indexes
 }
 
+pub fn Alignment.counts(self) -> Counts {
+  claim result.originals() == @fates.size
+  claim result.are_of(self)
+
+  count_fates(@fates, @invented.size, @moved.size)
+}
+
+pub fn count_fates(fates: [Fate], invented: Size, moved: Size) -> Counts {
+  intact = fates.count(fate => fate is :intact(_))
+  altered = fates.count(fate => fate is :altered(_))
+  Counts { intact, altered, lost: fates.size - intact - altered, invented, moved }
+}
+
+pub spec fn Counts.originals(self) -> Int { @intact + @altered + @lost }
+
 pub spec fn Counts.are_of(self, alignment: Alignment) -> Bool {
   @add_up(alignment.fates, alignment.moved, @intact + @altered + alignment.invented.size)
 }
 
+// The package's claims all use `are_of`. This has a name of its own since callers' claims can use
+// it.
 pub spec fn Counts.add_up(self, fates: [Fate], moved: [Size], returned_size: Int) -> Bool {
   @intact == fates.count(fate => fate is :intact(_))
     and @altered == fates.count(fate => fate is :altered(_))
@@ -114,20 +91,15 @@ pub spec fn Counts.add_up(self, fates: [Fate], moved: [Size], returned_size: Int
     and @moved == moved.size
 }
 
-pub spec fn Pairing.is_faithful<R: Equal>(self, originals: [R], returned: [R]) -> Bool {
-  are_faithful(@fates, @moved, originals, returned)
-    and @is_paired.size == returned.size
-    and is_pairing(@fates, @is_paired)
-}
-
 pub spec fn Alignment.is_faithful<R: Equal>(self, originals: [R], returned: [R]) -> Bool {
-  are_faithful(@fates, @moved, originals, returned) and @lists_invented(returned.size)
+  are_faithful(@fates, @moved, originals, returned)
+    and are_invented(@invented, @fates, returned.size)
 }
 
-// The invented records are just the returned ones that stand for no original.
-spec fn Alignment.lists_invented(self, returned_size: Int) -> Bool {
-  @fates.count(fate => fate is not :lost) + @invented.size == returned_size and every index: Size {
-    @invented.has(index)
-      == (index < returned_size and not any fate in @fates { fate.stands_for(index) })
+// `invented` has just the returned records that stand for no original.
+pub spec fn are_invented(invented: [Size], fates: [Fate], returned_size: Int) -> Bool {
+  fates.count(fate => fate is not :lost) + invented.size == returned_size and every index: Size {
+    invented.has(index)
+      == (index < returned_size and not any fate in fates { fate.stands_for(index) })
   }
 }

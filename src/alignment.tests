@@ -2,7 +2,7 @@ import random
 import ../tests/helpers { marks }
 
 fn aligned<R: Key + Copy + Owned>(originals: [R], returned: [R]) -> Alignment {
-  align(originals, Reading.of(copy returned)).into_alignment()
+  align(originals, Reading.of(copy returned))
 }
 
 // Each letter is a record.

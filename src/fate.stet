@@ -59,7 +59,7 @@ internal spec fn Fate.stands_for(self, index: Int) -> Bool {
   }
 }
 
-spec fn share_no_record(fates: [Fate]) -> Bool {
+pub spec fn share_no_record(fates: [Fate]) -> Bool {
   every at, fate in fates {
     every other in 0..fates.size {
       if fate is :intact(index) | :altered(index) and other != at {

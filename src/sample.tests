@@ -12,8 +12,8 @@ fn extra_loss(originals: Str, damage: Damage, returned: Str, has_spans: Bool = t
 }
 
 fn extra_loss_of(sample: Sample<u8>, damage: Damage, returned: Str) -> Size {
-  pairing = align(sample.records, Reading.of(copy returned.bytes))
-  count_extra_loss(sample, damage, pairing.fates, pairing.counts())
+  alignment = align(sample.records, Reading.of(copy returned.bytes))
+  count_extra_loss(sample, damage, alignment.fates, alignment.counts())
 }
 
 expect extra_loss("abcd", :flip_bit(1, 0), "acd") == 0

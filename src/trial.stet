@@ -1,10 +1,11 @@
 // Judges what a reader returned after one act of damage.
 
-import ./alignment { Alignment, Counts, Pairing, align }
+import ./alignment { Alignment, Counts, align, count_fates, list_invented }
 import ./blame { keeps_rules_of_blame }
 import ./damage { Damage }
 import ./fate { Fate }
 import ./outcome { Outcome, classify, describes }
+import ./pairing { pair_records }
 import ./reading { Reading }
 import ./sample { Sample, count_extra_loss }
 
@@ -14,74 +15,96 @@ pub data Trial { damage: Damage, outcome: Outcome, counts: Counts, extra_loss: S
 // A trial with its evidence, which is too large for a map to keep.
 pub data Examination<R: Owned> { trial: Trial, reading: Reading<R>, alignment: Alignment }
 
-// The same, without the list of invented records, which a survey has no use for.
-pub data Verdict<R: Owned> { trial: Trial, reading: Reading<R>, pairing: Pairing }
+// What came of one call of the reader. A crash has no records, and its reason is the one error.
+pub data Call<R: Owned> { reading: Reading<R>, has_crashed: Bool }
+  where not has_crashed or reading.records.is_empty()
 
-pub fn Verdict.into_examination(take self) -> Examination<R> {
-  Examination { trial: @trial, reading: @reading, alignment: @pairing.into_alignment() }
-}
-
-pub fn judge<R: Key + Copy + Owned>(
+// Judges a call for `examine`.
+pub fn judge_with_evidence<R: Key + Copy + Owned>(
   sample: Sample<R>,
   damage: Damage,
-  take reading: Reading<R>,
-) -> Verdict<R> {
-  claim result.trial.damage == damage and result.trial.counts.originals() == sample.records.size
-  claim keeps_rules_of_blame(
-    result.trial.outcome is :silent_corruption,
-    sample.records,
-    result.reading,
-    result.pairing.fates,
-  )
-  claim identical(result.reading, old reading)
-  claim result.is_fair(sample.records) and result.trial.outcome is not :crashed
+  take call: Call<R>,
+) -> Examination<R> {
+  claim result.trial.damage == damage and identical(result.reading, (old call).reading)
+  claim (old call).bears_out(result.trial, sample.records, result.alignment)
 
-  pairing = align(sample.records, reading)
-  counts = pairing.counts()
-  extra_loss = count_extra_loss(sample, damage, pairing.fates, counts)
-  outcome = classify(sample.records, reading, pairing.fates, extra_loss)
-  trial = Trial { damage, outcome, counts, extra_loss }
-  Verdict { trial, reading, pairing }
+  alignment = align(sample.records, call.reading)
+  trial = trial_of(sample, damage, call, alignment.fates, alignment.counts())
+  Examination { trial, reading: call.reading, alignment }
 }
 
-// A reader that crashed returned nothing, so all of the records are lost.
-pub fn judge_crash<R: Key + Copy + Owned>(
+// Gives the same trial, for a survey. It makes no Alignment, since that would list the invented
+// records, and there can be many millions of them.
+pub fn judge<R: Key + Copy + Owned>(sample: Sample<R>, damage: Damage, call: Call<R>) -> Trial {
+  claim result.damage == damage and result.counts.originals() == sample.records.size
+  claim any alignment: Alignment { call.bears_out(result, sample.records, alignment) }
+
+  (fates, moved) = pair_records(sample.records, call.reading)
+  invented = call.reading.records.size - fates.count(fate => fate is not :lost)
+  trial = trial_of(sample, damage, call, fates, count_fates(fates, invented, moved.size))
+
+  // This is the alignment that an examination would show. Only the proof makes it.
+  spec alignment = Alignment {
+    fates,
+    invented: list_invented(fates, call.reading.records.size),
+    moved,
+  }
+
+  prove call.bears_out(trial, sample.records, alignment)
+  trial
+}
+
+fn trial_of<R: Key + Copy + Owned>(
   sample: Sample<R>,
   damage: Damage,
-  reason: Str,
-) -> Verdict<R> {
-  claim result.trial.damage == damage and result.is_fair(sample.records)
-  claim result.trial.outcome is :crashed and result.trial.counts.lost == sample.records.size
+  call: Call<R>,
+  fates: [Fate],
+  counts: Counts,
+) -> Trial {
+  extra_loss = count_extra_loss(sample, damage, fates, counts)
+  outcome = if call.has_crashed {
+    :crashed
+  } else {
+    classify(sample.records, call.reading, fates, extra_loss)
+  }
 
-  var verdict = judge(sample, damage, Reading<R>.refused(reason))
-  verdict.trial.outcome = :crashed
-  verdict
+  Trial { damage, outcome, counts, extra_loss }
 }
 
-pub spec fn Verdict.is_fair<R: Equal + Owned>(self, originals: [R]) -> Bool {
-  @pairing.is_faithful(originals, @reading.records)
-    and @trial.fits(originals, @reading, @pairing.fates, @pairing.moved)
+// The trial and the alignment are the ones that this call of the reader deserves.
+pub spec fn Call.bears_out<R: Equal + Owned>(
+  self,
+  trial: Trial,
+  originals: [R],
+  alignment: Alignment,
+) -> Bool {
+  trial.fits(originals, @reading, alignment)
+    and keeps_rules_of_blame(
+      trial.outcome is :silent_corruption,
+      originals,
+      @reading,
+      alignment.fates,
+    )
+    and (trial.outcome is :crashed) == @has_crashed
+    and (not @has_crashed or trial.counts.lost == originals.size)
 }
 
 pub spec fn Examination.is_fair<R: Equal + Owned>(self, originals: [R]) -> Bool {
-  @alignment.is_faithful(originals, @reading.records)
-    and @trial.fits(originals, @reading, @alignment.fates, @alignment.moved)
-    and @trial.counts.are_of(@alignment)
+  @trial.fits(originals, @reading, @alignment)
 }
 
-// The trial's counts and outcome are the ones that its reading calls for.
+// The alignment is true to the reading, and the trial's counts and outcome follow from the two.
 spec fn Trial.fits<R: Equal + Owned>(
   self,
   originals: [R],
   reading: Reading<R>,
-  fates: [Fate],
-  moved: [Size],
+  alignment: Alignment,
 ) -> Bool {
   outcome_fits = if @outcome is :crashed {
     reading.records.size == 0
   } else {
-    describes(@outcome, originals, reading, fates, @extra_loss)
+    describes(@outcome, originals, reading, alignment.fates, @extra_loss)
   }
 
-  outcome_fits and @counts.add_up(fates, moved, reading.records.size)
+  alignment.is_faithful(originals, reading.records) and @counts.are_of(alignment) and outcome_fits
 }

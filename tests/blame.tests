@@ -3,7 +3,7 @@
 
 import damagemap { Damage, Examination, Outcome, Plan, Reading, Sample, examine, survey }
 import random
-import ./formats { examine_scripted, of_records, raw, read_raw, spanned }
+import ./formats { examine_scripted, of_records, raw, read_raw, spanned, survey_scripted }
 import ./helpers { can_be_picked, span }
 
 const flips = Plan { kinds: [:flip_bit] }
@@ -134,13 +134,26 @@ type Records = List<Record> where it.size <= 5
 data Returned { record: Record, is_suspect: Bool }
 type Returns = List<Returned> where it.size <= 4
 
-fn outcome_of(originals: [Record], returned: [Returned]) -> Outcome {
+fn reading_of(returned: [Returned]) -> Reading<Record> {
   var reading = Reading<Record>()
   for one in returned {
     if one.is_suspect { reading.add_suspect(one.record, "bad") } else { reading.add(one.record) }
   }
 
-  examine_scripted(of_records(originals), reading).trial.outcome
+  reading
+}
+
+fn outcome_of(originals: [Record], returned: [Returned]) -> Outcome {
+  examine_scripted(of_records(originals), reading_of(returned)).trial.outcome
+}
+
+test "a survey judges a reading just as an examination does" (
+  originals: Records,
+  returned: List<Returned>,
+) {
+  sample = of_records(originals)
+  map = survey_scripted(sample, reading_of(returned), Plan { kinds: [:cut_tail] })
+  expect map.trials == [examine_scripted(sample, reading_of(returned)).trial]
 }
 
 test "one changed record is silent corruption unless it has a warning of its own" (
