@@ -6,8 +6,8 @@ import ../blame_lemmas { flagged_stretch_hides_nothing }
 import ../ends { Ends, find_equal_ends }
 import ../reading { Reading }
 import ../subsequence { is_subsequence, match_front, nothing_left_out, trim_ends }
-import ./changes { find_changes }
-import ./pair { Pair, are_anchors }
+import ./changes { pair_by_diff }
+import ./pair { Pair, are_anchors, with_ends }
 
 // Pairs equal records, in order. A diff comes last, since a long one may not be the shortest. It
 // would make a plain loss or a plain insertion look like a move, or blame a record outside the
@@ -53,29 +53,6 @@ pub fn pair_in_order<R: Key + Copy + Owned>(originals: [R], reading: Reading<R>)
   pair_around_changes(originals, returned)
 }
 
-// Adds the pairs at the ends to the ones that were found for the records between them.
-fn with_ends<R: Equal>(middle: [Pair], ends: Ends, originals: [R], returned: [R]) -> List<Pair> {
-  proved require ends.are_equal_in(originals, returned)
-  proved require are_anchors(middle, ends.middle_of(originals), ends.middle_of(returned))
-  claim are_anchors(result, originals, returned)
-  claim result.size == ends.front + middle.size + ends.back
-  claim every index in 0..returned.size {
-    ends.front <= index < returned.size - ends.back or any pair in result { pair.returned == index }
-  }
-
-  size = ends.front + middle.size + ends.back
-  List.filled_by(size, at => {
-    if at < ends.front {
-      Pair { original: at, returned: at }
-    } else if at < ends.front + middle.size {
-      pair = middle[at - ends.front]
-      Pair { original: ends.front + pair.original, returned: ends.front + pair.returned }
-    } else {
-      Pair { original: originals.size - size + at, returned: returned.size - size + at }
-    }
-  })
-}
-
 // Pairs all of the returned records, if they're just the originals with some left out.
 fn pair_as_subsequence<R: Equal>(originals: [R], returned: [R]) -> List<Pair>? {
   claim (result is not none) == is_subsequence(returned, originals)
@@ -117,26 +94,4 @@ fn pair_around_changes<R: Key + Copy + Owned>(originals: [R], returned: [R]) -> 
 
   by_diff = pair_by_diff(originals, returned)
   if by_diff.size > by_position.size { by_diff } else { by_position }
-}
-
-// `diff.items` has no claims, so each pair that it proposes is checked.
-fn pair_by_diff<R: Key + Copy + Owned>(originals: [R], returned: [R]) -> List<Pair> {
-  claim are_anchors(result, originals, returned)
-
-  var pairs = List<Pair>(), next = Pair { original: 0, returned: 0 }
-  for change in find_changes(originals, returned) {
-    invariant every pair in pairs {
-      pair.original < next.original and pair.returned < next.returned
-    }
-
-    :same(before, after) = change else continue
-    if before < next.original or after < next.returned or originals[before] != returned[after] {
-      panic("a diff pairs equal records, in order")
-    }
-
-    pairs.push(Pair { original: before, returned: after })
-    next = Pair { original: before + 1, returned: after + 1 }
-  }
-
-  pairs
 }
