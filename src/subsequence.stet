@@ -1,4 +1,4 @@
-// What the claims mean by "true records, in order".
+// What the claims mean by "true records, in order", and how such records are found.
 
 // Whether `part` is `whole`, perhaps with some items left out. This tries every way to leave them
 // out, where the code takes the first match.
@@ -13,8 +13,39 @@ pub spec fn is_subsequence<R: Exact + Equal>(part: [R], whole: [R]) -> Bool {
     or is_subsequence(part, whole[1..])
 }
 
+// Returns the earliest place in `whole` for each item of `part`, or none if they aren't all there
+// in order.
+pub fn find_places<R: Equal>(part: [R], whole: [R]) -> List<Size>? {
+  claim (result is not none) == is_subsequence(part, whole)
+  claim if result is some(places) {
+    places.size == part.size and every at, place in places {
+      place < whole.size
+        and whole[place] == part[at]
+        and every earlier in 0..at { places[earlier] < place }
+    }
+  }
+
+  if part.size > whole.size { return none }
+
+  var places = List<Size>()
+  for index, item in whole {
+    invariant every place in places { place < index }
+    invariant is_subsequence(part, whole) == is_subsequence(part[places.size..], whole[index..])
+
+    if places.size == part.size { break }
+    if part[places.size] == item {
+      proof match_front(part[places.size..], whole[index..])
+      places.push(index)
+    } else if whole.size - index <= part.size - places.size {
+      return none
+    }
+  }
+
+  if places.size == part.size { places } else { none }
+}
+
 // Taking a match at the front never spoils the rest.
-pub proof fn match_front<R: Exact + Equal>(part: [R], whole: [R]) {
+proof fn match_front<R: Exact + Equal>(part: [R], whole: [R]) {
   require part.size > 0, whole.size > 0, part[0] == whole[0]
   claim is_subsequence(part, whole) == is_subsequence(part[1..], whole[1..])
 
