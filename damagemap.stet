@@ -16,14 +16,15 @@ import ./src/regions
 import ./src/sample as samples
 import ./src/span as byte_spans
 import ./src/trial as trials { Call, judge, judge_with_evidence }
+import ./src/numbers
 
 // What a caller supplies.
 pub type Sample<R: Owned> = samples.Sample<R>
 pub type Reading<R: Owned> = readings.Reading<R>
 pub type Span = byte_spans.Span
 pub type Plan = plans.Plan
-pub type Positive = plans.Positive
-pub type NonNegative = plans.NonNegative
+pub type Positive = numbers.Positive
+pub type NonNegative = numbers.NonNegative
 pub type Damage = damages.Damage
 pub type Kind = damages.Kind
 pub type Bit = damages.Bit

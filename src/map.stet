@@ -1,8 +1,8 @@
 // The results of a survey.
 
 import ./damage { Damage, Kind }
+import ./numbers { Positive }
 import ./outcome { Outcome }
-import ./plan { Positive }
 import ./regions { Region, find_regions, is_honest_map }
 import ./report
 import ./sectors { are_distinct, find_sector_regions, hides_nothing, shows_sectors }

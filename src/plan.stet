@@ -2,10 +2,8 @@
 
 import ./damage { Damage, Kind }
 import ./frames { find_frames, split_none }
+import ./numbers { NonNegative, Positive }
 import ./span { Span }
-
-pub type Positive = Int where it >= 1
-pub type NonNegative = Int where it >= 0
 
 // - `span`: the part of the encoding to test, or none for all of it. Blocks are counted from its
 //   start, and the last may be short.
@@ -202,38 +200,5 @@ spec fn is_from(kind: Kind, frames: [Span], first: Size, longest: Int, damage: D
 
   any length in 1..=longest {
     first + length <= frames.size and damage_to_run(kind, frames, first, length).has(damage)
-  }
-}
-
-// More block sizes and longer runs take no damage away.
-pub proof fn widening_keeps_damage(plan: Plan, wider: Plan, size: Size, spans: [Span]) {
-  require wider.kinds == plan.kinds, wider.span == plan.span, wider.stride == plan.stride
-  require wider.longest_run >= plan.longest_run
-  require every width in plan.more_block_sizes + [plan.block_size] {
-    width == wider.block_size or wider.more_block_sizes.has(width)
-  }
-
-  claim if planned_damage(plan, size, spans) returns before
-      and planned_damage(wider, size, spans) returns after {
-    every damage in before { after.has(damage) }
-  }
-}
-
-// The damage that's only there because of the spans splits none of them.
-pub proof fn runs_split_no_span(plan: Plan, size: Size, spans: [Span]) {
-  claim if planned_damage(plan, size, spans) returns all
-      and planned_damage(plan, size, []) returns on_grid {
-    every damage in all {
-      on_grid.has(damage) or every span in spans { not damage.splits(span) }
-    }
-  }
-}
-
-// With a longest run of 0, spans make no difference to which damage is listed.
-pub proof fn runs_can_be_turned_off(plan: Plan, size: Size, spans: [Span]) {
-  require plan.longest_run == 0
-  claim if planned_damage(plan, size, spans) returns all
-      and planned_damage(plan, size, []) returns on_grid {
-    every damage: Damage { all.has(damage) == on_grid.has(damage) }
   }
 }

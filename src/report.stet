@@ -3,7 +3,7 @@
 import unicode { format_table }
 import ./damage { Kind }
 import ./map { DamageMap }
-import ./plan { Positive }
+import ./numbers { Positive }
 import ./regions { Region }
 
 // A table with a row for each kind of damage.

@@ -1,6 +1,6 @@
 // Turns trials into a map of outcomes by sector.
 
-import ./plan { Positive }
+import ./numbers { Positive }
 import ./regions { Region, Worst, covers, worse, worst_by_byte }
 import ./span { Span }
 import ./trial { Trial }
