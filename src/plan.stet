@@ -1,7 +1,8 @@
 // Chooses the damage that a survey tries.
 
 import ./damage { Damage, Kind }
-import ./frames { find_frames, split_none }
+import ./frames { find_frames }
+import ./layout { Target, fits_in_code, grid_targets, is_run_target, run_targets }
 import ./numbers { NonNegative, Positive }
 import ./span { Span }
 
@@ -26,8 +27,7 @@ pub data Plan {
 pub fn planned_damage(plan: Plan, size: Size, spans: [Span]) -> List<Damage> {
   claim every damage: Damage {
     result.has(damage) == any kind in plan.kinds {
-      plan.is_on_grid(kind, plan.range(size), damage)
-        or plan.is_of_run(kind, find_frames(spans, plan.range(size)), damage)
+      plan.calls_for(kind, plan.range(size), find_frames(spans, plan.range(size)), damage)
     }
   }
 
@@ -37,9 +37,7 @@ pub fn planned_damage(plan: Plan, size: Size, spans: [Span]) -> List<Damage> {
   frames = find_frames(spans, span)
   var planned = List<Damage>()
   for kind in Kind.all {
-    if not plan.kinds.has(kind) { continue }
-    planned.append(damage_on_grids(plan, kind, span))
-    planned.append(damage_to_runs(plan, kind, frames))
+    if plan.kinds.has(kind) { planned.append(acts_of_kind(plan, kind, span, frames)) }
   }
 
   in_order(planned)
@@ -47,10 +45,22 @@ pub fn planned_damage(plan: Plan, size: Size, spans: [Span]) -> List<Damage> {
 
 fn Plan.range(self, size: Size) -> Span { @span else Span { start: 0, end: size } }
 
-fn damage_on_grids(plan: Plan, kind: Kind, span: Span) -> List<Damage> {
-  claim every damage: Damage { result.has(damage) == plan.is_on_grid(kind, span, damage) }
+fn acts_of_kind(plan: Plan, kind: Kind, span: Span, frames: [Span]) -> List<Damage> {
+  claim every damage: Damage {
+    result.has(damage) == plan.calls_for(kind, span, frames, damage)
+  }
 
-  widths(plan, kind).flat_map(width => damage_on_grid(kind, span, width, plan.stride))
+  targets_for(plan, kind, span, frames).flat_map(target => target.acts(kind))
+}
+
+// Where this kind of damage goes: on the grid of each block size, and on runs of frames.
+fn targets_for(plan: Plan, kind: Kind, span: Span, frames: [Span]) -> List<Target> {
+  claim every target: Target {
+    result.has(target) == plan.aims_at(kind, span, frames, target)
+  }
+
+  widths(plan, kind).flat_map(width => grid_targets(span, width, plan.stride))
+    + run_targets(frames, longest_for(kind, plan.longest_run), plan.stride)
 }
 
 // The sizes of the blocks that get this kind of damage, each once.
@@ -64,91 +74,12 @@ fn widths(plan: Plan, kind: Kind) -> List<Positive> {
   sizes
 }
 
-fn damage_on_grid(kind: Kind, span: Span, width: Positive, stride: Positive) -> List<Damage> {
-  var planned = List<Damage>()
-  for index in 0..span.size().ceil_div(width) by stride.ceil_div(width) {
-    block = block_at(span.start + index * width, width, span)
-    next = if block.end < span.end { some(block_at(block.end, width, span)) } else { none }
-    planned.append(damage_to(kind, block, next))
-  }
-
-  planned
-}
-
-fn block_at(start: Size, width: Positive, span: Span) -> Span {
-  Span { start, end: start + min(width, span.end - start) }
-}
-
-fn damage_to_runs(plan: Plan, kind: Kind, frames: [Span]) -> List<Damage> {
-  claim every damage: Damage { result.has(damage) == plan.is_of_run(kind, frames, damage) }
-
-  claim every span: Span {
-    if split_none(frames, [span]) {
-      every damage in result { not damage.splits(span) }
-    }
-  }
-
-  longest = longest_for(kind, plan.longest_run)
-  run_starts(frames, plan.stride).flat_map(first => damage_from(kind, frames, first, longest))
-}
-
-// The damage to the runs that start with the frame at `first`.
-fn damage_from(kind: Kind, frames: [Span], first: Size, longest: NonNegative) -> List<Damage> {
-  claim every damage: Damage {
-    result.has(damage) == is_from(kind, frames, first, longest, damage)
-  }
-
-  var planned = List<Damage>()
-  for length in 1..min(longest, frames.size - first) + 1 {
-    invariant every damage: Damage {
-      planned.has(damage) == is_from(kind, frames, first, length - 1, damage)
-    }
-
-    planned.append(damage_to_run(kind, frames, first, length))
-  }
-
-  planned
-}
-
 // A longer run has the same first byte, so it would only repeat a cut.
 fn longest_for(kind: Kind, longest_run: NonNegative) -> NonNegative {
   match kind {
     :flip_bit => 0
     :cut_tail => min(longest_run, 1)
     :zero_block | :repeat_block | :swap_blocks => longest_run
-  }
-}
-
-fn damage_to_run(kind: Kind, frames: [Span], first: Size, length: Positive) -> List<Damage> {
-  end = first + length
-  next = if length <= frames.size - end { some(run_of(frames[end..end + length])) } else { none }
-  damage_to(kind, run_of(frames[first..end]), next)
-}
-
-// The indexes of the frames that the stride takes. Runs of every length start at the same ones, as
-// far as they fit.
-fn run_starts(frames: [Span], stride: Positive) -> List<Size> {
-  var taken = List<Size>()
-  for index, frame in frames {
-    if taken.last() is some(previous) and frame.start - frames[previous].start < stride { continue }
-    taken.push(index)
-  }
-
-  taken
-}
-
-fn run_of(frames: [Span]) -> Span {
-  Span { start: frames[0].start, end: frames[frames.size - 1].end }
-}
-
-// `next` is what the block is swapped with, if anything.
-fn damage_to(kind: Kind, block: Span, next: Span?) -> List<Damage> {
-  match kind {
-    :flip_bit => List.filled_by(8, bit => Damage.flip_bit(block.start, bit))
-    :zero_block => [:zero_block(block)]
-    :repeat_block => [:repeat_block(block)]
-    :swap_blocks => if next is some(other) { [:swap_blocks(block, other)] } else { [] }
-    :cut_tail => [:cut_tail(block.start)]
   }
 }
 
@@ -174,31 +105,25 @@ fn position(damage: Damage) -> (Int, Int, Int, Int, Int) {
   }
 }
 
-// These four say where a plan's damage comes from, so that the lemmas below can compare plans. They
-// call the code that lays it out, which plan.tests checks against a plain model.
+// These three say where a plan's damage comes from, so that the lemmas in proved.stet can compare
+// plans. They call the code that lays it out, which plan.tests checks against a plain model.
+spec fn Plan.calls_for(self, kind: Kind, span: Span, frames: [Span], damage: Damage) -> Bool {
+  require fits_in_code(frames)
+
+  any target: Target {
+    @aims_at(kind, span, frames, target) and target.acts(kind).has(damage)
+  }
+}
+
+spec fn Plan.aims_at(self, kind: Kind, span: Span, frames: [Span], target: Target) -> Bool {
+  require fits_in_code(frames)
+
+  is_run_target(frames, longest_for(kind, @longest_run), @stride, target) or any width: Positive {
+    @has_width(kind, width) and grid_targets(span, width, @stride).has(target)
+  }
+}
+
 spec fn Plan.has_width(self, kind: Kind, width: Int) -> Bool {
   if kind is :flip_bit | :cut_tail { return width == 1 }
   width == @block_size or any size in @more_block_sizes { size == width }
-}
-
-spec fn Plan.is_on_grid(self, kind: Kind, span: Span, damage: Damage) -> Bool {
-  any width: Positive {
-    @has_width(kind, width) and damage_on_grid(kind, span, width, @stride).has(damage)
-  }
-}
-
-spec fn Plan.is_of_run(self, kind: Kind, frames: [Span], damage: Damage) -> Bool {
-  require frames.size <= 1 << 48
-
-  any first in run_starts(frames, @stride) {
-    is_from(kind, frames, first, longest_for(kind, @longest_run), damage)
-  }
-}
-
-spec fn is_from(kind: Kind, frames: [Span], first: Size, longest: Int, damage: Damage) -> Bool {
-  require frames.size <= 1 << 48
-
-  any length in 1..=longest {
-    first + length <= frames.size and damage_to_run(kind, frames, first, length).has(damage)
-  }
 }
