@@ -3,9 +3,9 @@
 import ./damage { Damage, Kind }
 import ./numbers { Positive }
 import ./outcome { Outcome }
-import ./regions { Region, find_regions, is_honest_map }
+import ./regions { Region, are_distinct, find_regions, hides_nothing, shows_own_outcomes }
 import ./report
-import ./sectors { are_distinct, find_sector_regions, hides_nothing, shows_sectors }
+import ./sectors { find_sector_regions, shows_sectors }
 import ./trial { Trial }
 
 // - `size`: the encoding's size in bytes.
@@ -34,14 +34,16 @@ pub fn DamageMap.sector_report(self, sector_size: Positive) -> Text {
 
 // The worst outcome in each range of bytes, from the first byte to the last.
 pub fn DamageMap.regions(self) -> List<Region> {
-  claim is_honest_map(result, @trials, @size)
+  claim hides_nothing(result, @trials, @size) and shows_own_outcomes(result, @trials)
 
   find_regions(@trials, @size)
 }
 
 // The same, for one kind of damage.
 pub fn DamageMap.regions_of(self, kind: Kind) -> List<Region> {
-  claim is_honest_map(result, @trials.filter(trial => trial.damage.kind() == kind), @size)
+  spec of_kind = @trials.filter(trial => trial.damage.kind() == kind)
+
+  claim hides_nothing(result, of_kind, @size) and shows_own_outcomes(result, of_kind)
 
   find_regions(@trials_of(kind), @size)
 }

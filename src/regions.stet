@@ -12,9 +12,9 @@ pub data Region { span: Span, worst: Worst? }
 
 // Divides `size` bytes into regions, in order.
 pub fn find_regions(trials: [Trial], size: Size) -> List<Region> {
-  claim is_honest_map(result, trials, size)
+  claim hides_nothing(result, trials, size) and shows_own_outcomes(result, trials)
 
-  merge(worst_by_byte(trials, size))
+  merge(worst_by_byte(trials, size), :same_outcome)
 }
 
 // The worst of the trials that tested each byte, or none if no trial did.
@@ -26,12 +26,13 @@ pub fn worst_by_byte(trials: [Trial], size: Size) -> List<Worst?> {
     }
   }
 
-  claim every offset in 0..size { is_honest(result[offset], trials, offset) }
+  claim every offset in 0..size { hides_no_trial(result[offset], trials, offset) }
+  claim every offset in 0..size { has_real_outcome(result[offset], trials, offset) }
   claim every offset in 0..size { has_real_loss(result[offset], trials, offset) }
 
   var by_byte = List<Worst?>.filled(size, none)
   for index, trial in trials {
-    invariant every offset in 0..size { is_honest(by_byte[offset], trials[..index], offset) }
+    invariant every offset in 0..size { hides_no_trial(by_byte[offset], trials[..index], offset) }
 
     found = Worst { outcome: trial.outcome, loss: trial.counts.loss() }
     [first, second] = trial.damage.sites()
@@ -52,15 +53,20 @@ fn mark(edit by_byte: [Worst?], site: Span, found: Worst) {
   for offset in site.start..site.end { by_byte[offset] = worse(by_byte[offset], found) }
 }
 
-fn merge(by_byte: [Worst?]) -> List<Region> {
+// What neighboring bytes need to make one region.
+pub type Joining = same_outcome | same_outcome_and_loss
+
+// Joins neighbors into regions, each of which shows the largest loss of its bytes.
+pub fn merge(by_byte: [Worst?], joining: Joining) -> List<Region> {
   claim covers(result, by_byte.size)
-  claim every region in result { stands_for(region, by_byte) }
+  claim every region in result { stands_for(region, by_byte, joining) }
+  claim if joining is :same_outcome_and_loss { are_distinct(result) }
 
   var regions = List<Region>(), start = 0
   while start < by_byte.size {
     decreases by_byte.size - start
 
-    next = region_from(by_byte, start)
+    next = region_from(by_byte, start, joining)
     regions.push(next)
     start = next.span.end
   }
@@ -68,17 +74,27 @@ fn merge(by_byte: [Worst?]) -> List<Region> {
   regions
 }
 
-fn region_from(by_byte: [Worst?], start: Size) -> Region {
+fn region_from(by_byte: [Worst?], start: Size, joining: Joining) -> Region {
   require start < by_byte.size
-  claim start == result.span.start < result.span.end and stands_for(result, by_byte)
+  claim start == result.span.start < result.span.end and stands_for(result, by_byte, joining)
 
   var worst = by_byte[start], end = start + 1
-  while end < by_byte.size and by_byte[end]?.outcome == worst?.outcome {
-    if by_byte[end] is some(found) { worst = worse(worst, found) }
+  while end < by_byte.size and joining.joins(by_byte[start], by_byte[end]) {
+    if edit worst is some(shown) and by_byte[end] is some(found) {
+      shown.loss = max(shown.loss, found.loss)
+    }
+
     end += 1
   }
 
   Region { span: Span { start, end }, worst }
+}
+
+fn Joining.joins(self, first: Worst?, next: Worst?) -> Bool {
+  match self {
+    :same_outcome => first?.outcome == next?.outcome
+    :same_outcome_and_loss => first == next
+  }
 }
 
 pub fn worse(so_far: Worst?, found: Worst) -> Worst {
@@ -92,34 +108,57 @@ pub fn worse(so_far: Worst?, found: Worst) -> Worst {
   Worst { outcome, loss: max(known.loss, found.loss) }
 }
 
-// The regions cover `size` bytes, and are honest about each.
-pub spec fn is_honest_map(regions: [Region], trials: [Trial], size: Int) -> Bool {
+// The rule of every map, by sector or not: the regions cover `size` bytes, and none looks safer
+// than its trials showed.
+pub spec fn hides_nothing(regions: [Region], trials: [Trial], size: Int) -> Bool {
   covers(regions, size) and every region in regions {
-    every offset in region.span.start..region.span.end { is_honest(region.worst, trials, offset) }
+    every offset in region.span.start..region.span.end {
+      hides_no_trial(region.worst, trials, offset)
+    }
   }
 }
 
+// Each tested byte shows the outcome of a trial that tested it, which isn't so by sector.
+pub spec fn shows_own_outcomes(regions: [Region], trials: [Trial]) -> Bool {
+  every region in regions {
+    every offset in region.span.start..region.span.end {
+      has_real_outcome(region.worst, trials, offset)
+    }
+  }
+}
+
+// No region is empty, or shows the same as the one before it.
+pub spec fn are_distinct(regions: [Region]) -> Bool {
+  (every region in regions { region.span.start < region.span.end })
+    and every at in 1..regions.size { regions[at - 1].worst != regions[at].worst }
+}
+
 // Each byte is in exactly one region.
-pub spec fn covers(regions: [Region], size: Int) -> Bool {
+spec fn covers(regions: [Region], size: Int) -> Bool {
   if regions.size == 0 { return size == 0 }
   regions[0].span.start == 0
     and regions[regions.size - 1].span.end == size
     and every at in 1..regions.size { regions[at - 1].span.end == regions[at].span.start }
 }
 
-// The byte is marked untested just if no trial tested it. Otherwise it shows the outcome of a trial
-// that did, and none of those was any worse.
-spec fn is_honest(worst: Worst?, trials: [Trial], offset: Int) -> Bool {
-  is_seen = worst is none or any trial in trials {
-    trial.damage.tests(offset) and worst?.outcome == trial.outcome
-  }
-
-  is_seen and every trial in trials {
-    if trial.damage.tests(offset) {
-      worst is some(shown)
-        and shown.outcome.rank() >= trial.outcome.rank()
-        and shown.loss >= trial.counts.altered + trial.counts.lost
+// The byte is marked untested just if no trial tested it, and looks no safer than any that did.
+spec fn hides_no_trial(worst: Worst?, trials: [Trial], offset: Int) -> Bool {
+  (worst is not none) == (any trial in trials { trial.damage.tests(offset) })
+    and every trial in trials {
+      if trial.damage.tests(offset) { is_no_better(worst, trial) }
     }
+}
+
+pub spec fn is_no_better(worst: Worst?, trial: Trial) -> Bool {
+  worst is some(shown)
+    and shown.outcome.rank() >= trial.outcome.rank()
+    and shown.loss >= trial.counts.altered + trial.counts.lost
+}
+
+// Any outcome that the byte shows is that of a trial that tested it.
+spec fn has_real_outcome(worst: Worst?, trials: [Trial], offset: Int) -> Bool {
+  worst is none or any trial in trials {
+    trial.damage.tests(offset) and worst?.outcome == trial.outcome
   }
 }
 
@@ -130,9 +169,13 @@ spec fn has_real_loss(worst: Worst?, trials: [Trial], offset: Int) -> Bool {
   }
 }
 
-spec fn stands_for(region: Region, by_byte: [Worst?]) -> Bool {
-  region.span.end <= by_byte.size
-    and every at in region.span.start..region.span.end { is_as_bad(region.worst, by_byte[at]) }
+spec fn stands_for(region: Region, by_byte: [Worst?], joining: Joining) -> Bool {
+  region.span.end <= by_byte.size and every at in region.span.start..region.span.end {
+    match joining {
+      :same_outcome => is_as_bad(region.worst, by_byte[at])
+      :same_outcome_and_loss => region.worst == by_byte[at]
+    }
+  }
 }
 
 spec fn is_as_bad(whole: Worst?, byte: Worst?) -> Bool {

@@ -1,8 +1,9 @@
 // Turns trials into a map of outcomes by sector.
 
 import ./numbers { Positive }
-import ./regions { Region, Worst, covers, worse, worst_by_byte }
-import ./span { Span }
+import ./regions {
+  Region, Worst, are_distinct, hides_nothing, is_no_better, merge, worse, worst_by_byte,
+}
 import ./trial { Trial }
 
 // Divides `size` bytes into regions, in order, where each tested byte shows the worst of its
@@ -15,9 +16,11 @@ pub fn find_sector_regions(trials: [Trial], size: Size, sector_size: Positive) -
   by_sector = worst_by_sector(by_byte, sector_size)
 
   // An untested byte doesn't take its sector's outcome, since it could do worse than those tested.
-  merge_equal(List.filled_by(size, offset => {
+  shown = List.filled_by(size, offset => {
     if by_byte[offset] is none { none } else { by_sector[offset / sector_size] }
-  }))
+  })
+
+  merge(shown, :same_outcome_and_loss)
 }
 
 fn worst_by_sector(by_byte: [Worst?], sector_size: Positive) -> List<Worst?> {
@@ -33,37 +36,6 @@ fn worst_by_sector(by_byte: [Worst?], sector_size: Positive) -> List<Worst?> {
   by_sector
 }
 
-// Joins neighbors only if both their outcome and their loss are the same.
-fn merge_equal(by_byte: [Worst?]) -> List<Region> {
-  claim covers(result, by_byte.size) and are_distinct(result)
-  claim every region in result { is_level(region, by_byte) }
-
-  var regions = List<Region>(), start = 0
-  while start < by_byte.size {
-    decreases by_byte.size - start
-
-    var end = start + 1
-    while end < by_byte.size and by_byte[end] == by_byte[start] { end += 1 }
-    regions.push(Region { span: Span { start, end }, worst: by_byte[start] })
-    start = end
-  }
-
-  regions
-}
-
-// Each byte is in exactly one region, is marked untested just if no trial tested it, and looks no
-// safer than any trial that did.
-pub spec fn hides_nothing(regions: [Region], trials: [Trial], size: Int) -> Bool {
-  covers(regions, size) and every region in regions {
-    every offset in region.span.start..region.span.end {
-      (region.worst is not none) == (any trial in trials { trial.damage.tests(offset) })
-        and every trial in trials {
-          if trial.damage.tests(offset) { is_no_better(region.worst, trial) }
-        }
-    }
-  }
-}
-
 // Each byte that's shown as tested has the worst outcome and the largest loss in its sector.
 pub spec fn shows_sectors(regions: [Region], trials: [Trial], sector_size: Positive) -> Bool {
   every region in regions {
@@ -73,12 +45,6 @@ pub spec fn shows_sectors(regions: [Region], trials: [Trial], sector_size: Posit
       }
     }
   }
-}
-
-// No region is empty, or shows the same as the one before it.
-pub spec fn are_distinct(regions: [Region]) -> Bool {
-  (every region in regions { region.span.start < region.span.end })
-    and every at in 1..regions.size { regions[at - 1].worst != regions[at].worst }
 }
 
 spec fn is_worst_of(shown: Worst, trials: [Trial], sector: Int, sector_size: Positive) -> Bool {
@@ -100,12 +66,6 @@ spec fn tests_sector(trial: Trial, sector: Int, sector_size: Positive) -> Bool {
   any byte: Size { byte / sector_size == sector and trial.damage.tests(byte) }
 }
 
-spec fn is_no_better(worst: Worst?, trial: Trial) -> Bool {
-  worst is some(shown)
-    and shown.outcome.rank() >= trial.outcome.rank()
-    and shown.loss >= trial.counts.altered + trial.counts.lost
-}
-
 // `worst` has the worst outcome and the largest loss of this sector's bytes.
 spec fn sums_up(worst: Worst?, by_byte: [Worst?], sector: Int, sector_size: Positive) -> Bool {
   has_outcome = any at, byte in by_byte {
@@ -120,9 +80,4 @@ spec fn sums_up(worst: Worst?, by_byte: [Worst?], sector: Int, sector_size: Posi
         and shown.loss >= found.loss
     }
   }
-}
-
-spec fn is_level(region: Region, by_byte: [Worst?]) -> Bool {
-  region.span.end <= by_byte.size
-    and every at in region.span.start..region.span.end { region.worst == by_byte[at] }
 }
