@@ -8,6 +8,7 @@ import ./src/alignment as alignments
 import ./src/damage as damages
 import ./src/fate as fates
 import ./src/map as maps
+import ./src/numbers
 import ./src/outcome
 import ./src/plan as plans { planned_damage }
 import ./src/problem
@@ -16,7 +17,6 @@ import ./src/regions
 import ./src/sample as samples
 import ./src/span as byte_spans
 import ./src/trial as trials { Call, judge, judge_with_evidence }
-import ./src/numbers
 
 // What a caller supplies.
 pub type Sample<R: Owned> = samples.Sample<R>
@@ -209,10 +209,7 @@ fn call_isolated<R: Copy + Owned, E: Copy>(
   reading = tasks.isolated(limits: limits, () => reader(bytes)) catch tasks.StopReport(report) {
     if report.out_of_shared_memory { fail Problem.short_of_memory }
     match report.reason {
-      :panic | :memory | :cpu => return Call {
-        reading: Reading.refused("{report}"),
-        has_crashed: true,
-      }
+      :panic | :memory | :cpu => return Call.crashed("{report}")
       :canceled | :shutdown => fail Problem.interrupted
     }
   }

@@ -28,6 +28,7 @@ pub fn find_places<R: Equal>(part: [R], whole: [R]) -> List<Size>? {
   if part.size > whole.size { return none }
 
   var places = List<Size>()
+  places.reserve(part.size)
   for index, item in whole {
     invariant every place in places { place < index }
     invariant is_subsequence(part, whole) == is_subsequence(part[places.size..], whole[index..])

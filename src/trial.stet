@@ -19,6 +19,10 @@ pub data Examination<R: Owned> { trial: Trial, reading: Reading<R>, alignment: A
 pub data Call<R: Owned> { reading: Reading<R>, has_crashed: Bool }
   where not has_crashed or reading.records.is_empty()
 
+pub fn Call.crashed(reason: Str) -> Call<R> {
+  Call { reading: Reading.refused(reason), has_crashed: true }
+}
+
 // Judges a call for `examine`.
 pub fn judge_with_evidence<R: Key + Copy + Owned>(
   sample: Sample<R>,
@@ -40,8 +44,11 @@ pub fn judge<R: Key + Copy + Owned>(sample: Sample<R>, damage: Damage, call: Cal
   claim any alignment: Alignment { call.bears_out(result, sample.records, alignment) }
 
   (fates, moved) = pair_records(sample.records, call.reading)
-  invented = call.reading.records.size - fates.count(fate => fate is not :lost)
-  trial = trial_of(sample, damage, call, fates, count_fates(fates, invented, moved.size))
+
+  // The returned records that aren't intact or altered are the invented ones.
+  var counts = count_fates(fates, invented: 0, moved: moved.size)
+  counts.invented = call.reading.records.size - counts.intact - counts.altered
+  trial = trial_of(sample, damage, call, fates, counts)
 
   // This is the alignment that an examination would show. Only the proof makes it.
   spec alignment = Alignment {
