@@ -25,18 +25,15 @@ None.
     that stays within its limits gets the same map as it would with none.
 
 ## Other rules
-- Where order doesn't matter, the caller sorts the records on both sides.
-- A trial has one act of damage, made on a fresh copy of the encoding.
-- Damage to a block or a run tests even a byte that keeps its value. A swap doesn't test or hit the bytes
-  between its blocks, even if it shifts them.
+- Damage to a block or a run tests even a byte that keeps its value. The bytes between a swap's blocks
+  stay untested and unhit even if it shifts them.
 - The last block of each size may be short. It's swapped only with the block before it.
 - A run is swapped with the one that comes next, even if the stride skips that one.
 - The blocks of a swap that's examined can come in either order, and are shown as they were given. An
   empty block that's strictly inside the other counts as overlapping it, and is refused.
 - The line `No damage was lined up with records.` is only for a sample without spans. It isn't printed
   if there are spans, even if the plan uses no frame.
-- A record that comes back unchanged but out of order is counted as intact, and also as moved.
-- A wrong record in a missing original's place makes that original altered. Any other is invented.
+- An alignment lists the moved records in the order of their originals.
 - If more originals are missing in one place than there are wrong records, the first ones are taken to be altered.
 - If a reader warns about all that it makes of one damaged stretch, only those records stand for altered
   originals.
@@ -47,8 +44,6 @@ None.
 - By sector, untested bytes that touch make one region, even across a sector's edge. Tested bytes on either
   side of them are separate regions, even if they show the same.
 - Of trials with equal losses, the first is the worst.
-- A survey or an examination that's canceled fails with `:interrupted`, whether its reader then returns,
-  fails or panics. There's no partial map.
-- A reader that calls `runtime.abort_task` with `:transient` interrupts the survey too. That's no crash.
+- A reader that calls `runtime.abort_task` with `:transient` ends the survey with `:interrupted`. That's no crash.
 - If the process's memory limit stops a reader while other work holds three fifths of it, the survey or
   examination fails with `:short_of_memory`. That's no crash either. Any other stop for memory is one.
