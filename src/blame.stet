@@ -16,6 +16,7 @@ pub spec fn keeps_rules_of_blame<R: Equal + Owned>(
 ) -> Bool {
   if is_called_silent { return not flags_one_stretch(reading, originals) }
   not trusts_unknown_record(reading, originals)
+    and not trusts_wrong_sequence(reading, originals)
     and not trusts_lone_change(reading, originals)
     and not trusts_altered_in_place(reading, fates)
 }
@@ -25,6 +26,11 @@ pub spec fn trusts_unknown_record<R: Equal + Owned>(reading: Reading<R>, origina
   any index, record in reading.records {
     not originals.has(record) and not reading.is_suspect(index)
   }
+}
+
+// Rule 1, more widely: the good records aren't just the originals in order, with some left out.
+spec fn trusts_wrong_sequence<R: Equal + Owned>(reading: Reading<R>, originals: [R]) -> Bool {
+  not is_subsequence(reading.trusted_from(0), originals)
 }
 
 // Rule 2: one record came back changed and with no warning, while every other that came back is the
@@ -75,7 +81,7 @@ pub fn find_corruption<R: Equal + Owned>(
   claim (result is none) == is_subsequence(reading.records, originals)
   claim if result is some(corruption) {
     (corruption is :silent)
-      == (not is_subsequence(reading.trusted_from(0), originals)
+      == (trusts_wrong_sequence(reading, originals)
         or trusts_lone_change(reading, originals)
         or trusts_altered_in_place(reading, fates))
   }

@@ -85,13 +85,9 @@ pub spec fn Call.bears_out<R: Equal + Owned>(
   originals: [R],
   alignment: Alignment,
 ) -> Bool {
+  is_called_silent = trial.outcome is :silent_corruption
   trial.fits(originals, @reading, alignment)
-    and keeps_rules_of_blame(
-      trial.outcome is :silent_corruption,
-      originals,
-      @reading,
-      alignment.fates,
-    )
+    and keeps_rules_of_blame(is_called_silent, originals, @reading, alignment.fates)
     and (trial.outcome is :crashed) == @has_crashed
     and (not @has_crashed or trial.counts.lost == originals.size)
 }
