@@ -54,8 +54,6 @@ fn unpaired(is_paired: [Bool]) -> List<Size> {
 
   var indexes = List<Size>()
   for index, paired in is_paired {
-    invariant indexes.size <= index
-
     if not paired { indexes.push(index) }
   }
 

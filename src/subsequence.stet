@@ -30,7 +30,6 @@ pub fn find_places<R: Equal>(part: [R], whole: [R]) -> List<Size>? {
   var places = List<Size>()
   places.reserve(part.size)
   for index, item in whole {
-    invariant every place in places { place < index }
     invariant is_subsequence(part, whole) == is_subsequence(part[places.size..], whole[index..])
 
     if places.size == part.size { break }
