@@ -5,6 +5,7 @@ pub module
 
 import tasks { Limits }
 import ./src/alignment as alignments
+import ./src/blame { keeps_rules_of_blame }
 import ./src/damage as damages
 import ./src/fate as fates
 import ./src/map as maps
@@ -128,6 +129,12 @@ pub fn examine<R: Key + Copy + Owned, E: Copy>(
   claim if succeeds { (result is not none) == damage.changes(sample.encoding) }
   claim if succeeds and result is some(found) {
     found.trial.damage == damage and found.is_fair(sample.records)
+  }
+
+  // The next claim covers this too, but a caller's proof needs it in terms of the result alone.
+  claim if succeeds and result is some(found) {
+    is_called_silent = found.trial.outcome is :silent_corruption
+    keeps_rules_of_blame(is_called_silent, sample.records, found.reading, found.alignment.fates)
   }
 
   // The reader's last call was on the damaged bytes, and is the one that's shown.
